@@ -1,0 +1,22 @@
+// What the scenes share.
+import server/scenarios { Reply, TestClient, as_user }
+
+pub const tokens = "TOKENS=" + ["ann", "bob", "cat"].map(name => "{name}:{token(name)}").join(",")
+
+pub fn token(name: Str) -> Text { "{name}-0123456789abcdef" }
+
+pub fn client(name: Str) -> TestClient {
+  as_user(name).with_header("authorization", "Bearer {token(name)}")
+}
+
+// A reply's status, and then its word if it's an error, as in "409 over_order".
+pub fn outcome(reply: Reply) -> Text {
+  if reply.status() < 400 { return "{reply.status()}" }
+  "{reply.status()} {reply.text_at("error")}"
+}
+
+// Adds members to the end of a JSON object, where they override any of the same name.
+pub fn changed(object: Str, members: Str) -> Text { "{object.trim_suffix("}")},{members}}" }
+
+pub const slab = `{"name":"Slab A","ordered_l":20000,"max_age_min":90,"slump_min_mm":75,`
+  + `"slump_max_mm":125,"crew":["bob"]}`

@@ -1,0 +1,60 @@
+// Reads what callers send. The library's typed inputs aren't used, because here a repeated key is
+// allowed, and a missing field outranks an invalid one wherever they stand.
+import json
+import ./plans { Minutes, Plan, Slump }
+import ./pours { Crew, OrderLitres, Pour, PourName }
+import ./refusals { Refusal }
+
+// `callers` is the names in TOKENS.
+pub fn new_pour(body: [u8], owner: Str, callers: [Text]) -> Pour {
+  sent = object(body, ["name", "ordered_l", "max_age_min", "slump_min_mm", "slump_max_mm"])
+  max_age_min = valid(Minutes.of(integer(sent.at("max_age_min"))))
+  slump_min_mm = valid(Slump.of(integer(sent.at("slump_min_mm"))))
+  slump_max_mm = valid(Slump.of(integer(sent.at("slump_max_mm"))))
+  if slump_min_mm > slump_max_mm { fail Refusal.invalid_field }
+
+  Pour {
+    name: valid(PourName.of(text(sent.at("name")))),
+    owner,
+    crew: if sent.root().get("crew") is some(names) { crew(names, owner, callers) } else { [] },
+    plan: Plan { max_age_min, slump_min_mm, slump_max_mm },
+    ordered_l: valid(OrderLitres.of(integer(sent.at("ordered_l")))),
+  }
+}
+
+fn crew(sent: json.Node, owner: Str, callers: [Text]) -> Crew {
+  items = sent.as_list() else fail Refusal.invalid_field
+  var names = List<Text>()
+  for item in items {
+    name = text(item)
+    if name == owner or names.has(name) or not callers.has(name) { fail Refusal.invalid_field }
+    names.push(name)
+  }
+
+  valid(Crew.of(names))
+}
+
+// Parses a body, which has to be an object with all of the `required` fields.
+fn object(body: [u8], required: [Str]) -> json.Doc {
+  // An unknown field is ignored however deeply it nests.
+  options = json.Options { allow_duplicates: true, keep_deeper_raw: true, from_request: true }
+  sent = json.parse_with(body, options) catch _ { fail Refusal.bad_json }
+  if sent.root().value() is not :object(_) { fail Refusal.bad_json }
+  if required.any(name => sent.at(name).value() is :missing) { fail Refusal.missing_field }
+  sent
+}
+
+fn integer(sent: json.Node) -> Int {
+  :number(written) = sent.value() else fail Refusal.invalid_field
+  valid(written.to_int())
+}
+
+fn text(sent: json.Node) -> Text {
+  :text(decoded) = sent.value() else fail Refusal.invalid_field
+
+  // The parser has put U+FFFD in the place of half a surrogate pair, which isn't what was sent.
+  if json.has_lone_surrogate(sent.json()) { fail Refusal.invalid_field }
+  decoded
+}
+
+fn valid<T>(take value: T?) -> T { value else fail Refusal.invalid_field }

@@ -1,0 +1,73 @@
+import ./helpers { changed, slab }
+
+fn read_pour(body: [u8]) -> Pour { new_pour(body, "ann", ["ann", "bob", "cat"]) }
+
+test "a body has to be one JSON object in UTF-8" {
+  body = each("", " ", "[]", "null", "1", `{"name":`, "{slab} 1", "\u{feff}{slab}")
+  expect read_pour(body) fails :bad_json
+  expect read_pour(concat([`{"other":"`, [0xff], `"}`])) fails :bad_json
+}
+
+test "a missing field outranks an invalid one" {
+  field = each("name", "ordered_l", "max_age_min", "slump_min_mm", "slump_max_mm")
+  expect read_pour(changed(slab.replace(field, "other"), `"crew":7`)) fails :missing_field
+}
+
+test "a pour's fields are refused for their type, form or range" {
+  member = each(
+    `"name":""`,
+    `"name":null`,
+    `"name":1`,
+    `"name":"\ud83d"`,
+    `"name":"` + "é".repeat(101) + `"`,
+    `"ordered_l":0`,
+    `"ordered_l":20000001`,
+    `"ordered_l":"5"`,
+    `"ordered_l":5.0`,
+    `"ordered_l":5e0`,
+    `"ordered_l":99999999999999999999`,
+    `"ordered_l":true`,
+    `"max_age_min":0`,
+    `"max_age_min":601`,
+    `"slump_min_mm":-1`,
+    `"slump_min_mm":126`,
+    `"slump_max_mm":301`,
+    `"crew":null`,
+    `"crew":"bob"`,
+    `"crew":[1]`,
+    `"crew":["ann"]`,
+    `"crew":["dan"]`,
+    `"crew":["bob","cat","bob"]`,
+  )
+  expect read_pour(changed(slab, member)) fails :invalid_field
+}
+
+test "the ends of each range are allowed" {
+  low = `"name":" ","ordered_l":1,"max_age_min":1,"slump_min_mm":0,"slump_max_mm":-0`
+  expect read_pour(changed(slab, low)).plan
+    == Plan { max_age_min: 1, slump_min_mm: 0, slump_max_mm: 0 }
+
+  high = `"ordered_l":20000000,"max_age_min":600,"slump_min_mm":300,"slump_max_mm":300`
+  expect read_pour(changed(slab, high)).ordered_l == 20_000_000
+
+  long_name = `"name":"` + `\ud83d\ude9a`.repeat(100) + `"`
+  expect read_pour(changed(slab, long_name)).name == "🚚".repeat(100)
+}
+
+test "a crew is optional, keeps its order, and has at most 50 names" {
+  expect read_pour(slab.replace("crew", "other")).crew.is_empty()
+  expect read_pour(changed(slab, `"crew":["cat","bob"]`)).crew == ["cat", "bob"]
+
+  names = List.filled_by(51, i => "hand{i}")
+  fifty = changed(slab, `"crew":` + json.encode(names[..50]))
+  expect new_pour(fifty, "ann", names).crew.size == 50
+  too_many = changed(slab, `"crew":` + json.encode(names))
+  expect new_pour(too_many, "ann", names) fails :invalid_field
+}
+
+test "an unknown field is ignored, so long as it's JSON" {
+  deep = `"other":` + "[".repeat(30_000) + `"\ud83d"` + "]".repeat(30_000)
+  expect read_pour(changed(slab, deep)) == read_pour(slab)
+  expect read_pour(changed(slab, deep.replace(`"\ud83d"`, "1 2"))) fails :bad_json
+  expect read_pour(changed(slab, `"other":1e999`)) == read_pour(slab)
+}

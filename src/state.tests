@@ -1,0 +1,37 @@
+import ./plans { Plan }
+
+fn pour_of(owner: Str) -> Pour {
+  plan = Plan { max_age_min: 90, slump_min_mm: 75, slump_max_mm: 125 }
+  Pour { name: "Slab", owner, crew: ["bob"], plan, ordered_l: 20_000 }
+}
+
+test "pours are limited for each owner and in all" {
+  quotas = Quotas { pours_per_owner: 2, pours: 3 }
+  var state = State {}
+  expect state.create(pour_of("ann"), quotas) == 1
+  expect state.create(pour_of("ann"), quotas) == 2
+  expect state.create(pour_of("ann"), quotas) fails :limit_reached
+  expect state.create(pour_of("cat"), quotas) == 3
+  expect state.create(pour_of("cat"), quotas) fails :limit_reached
+}
+
+fn obeys_rules(before: State, after: State, user: Str) -> Bool {
+  var tx = saved_state.fake_tx(user, Moment.epoch())
+  saved_state.run_rules(before, after, edit tx)
+  tx.broken_rule is none
+}
+
+test "the rules refuse to rewrite or remove a pour" {
+  var before = State {}
+  id = before.create(pour_of("ann"))
+  var after = copy before
+  expect obeys_rules(before, after, "ann")
+  match each(0..4) {
+    0 => after.pours.remove(id)
+    1 => _ = after.pours.update(id, pour => { pour.name = "Wall" })
+    2 => _ = after.pours.update(id, pour => { pour.owner = "cat" })
+    else => _ = after.pours.update(id, pour => { pour.plan.max_age_min = 91 })
+  }
+
+  expect not obeys_rules(before, after, "ann")
+}
