@@ -33,7 +33,7 @@ fn main() {
         refusals.respond,
         routes.add_routes,
         store: database.upkeep(),
-        order: http.CallerFirst {},
+        order: routes.SpecOrder {},
       )
     })
   }

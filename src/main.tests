@@ -52,3 +52,44 @@ test "an idempotency key is ignored" {
     expect ann.post("/pours", slab).int_at("id") == 2
   })
 }
+
+test "access follows the crew list, and a stranger can't tell that a pour exists" {
+  with_server(() => {
+    (ann, bob, cat) = (client("ann"), client("bob"), client("cat"))
+    created = ann.post("/pours", slab)
+    expect bob.get("/pours/1").body == created.body
+    expect bob.get("/pours").body == `{"pours":[` + created.body + `],"next":null}`
+    expect outcome(cat.get("/pours/1")) == "404 not_found"
+    expect cat.get("/pours/1").body == cat.get("/pours/2").body
+
+    // Who is asking outranks what they sent.
+    expect outcome(cat.put("/pours/1/crew", "")) == "404 not_found"
+    expect outcome(bob.put("/pours/1/crew", "")) == "403 forbidden"
+    expect outcome(ann.put("/pours/1/crew", "")) == "400 bad_json"
+    expect outcome(ann.put("/pours/1/crew", `{}`)) == "400 missing_field"
+    expect outcome(ann.put("/pours/1/crew", `{"crew":["ann"]}`)) == "400 invalid_field"
+
+    expect ann.put("/pours/1/crew", `{"crew":["cat"]}`).json_at("crew") == `["cat"]`
+    expect outcome(bob.get("/pours/1")) == "404 not_found"
+    expect bob.get("/pours").int_at("pours.size") == 0
+    expect outcome(cat.get("/pours/1")) == "200"
+    expect cat.get("/pours").int_at("pours.size") == 1
+    expect cat.get("/pours?after=1").int_at("pours.size") == 0
+    expect outcome(cat.get("/pours?after=x")) == "400 invalid_field"
+  })
+}
+
+test "an id that names no pour still fits its route" {
+  with_server(() => {
+    ann = client("ann")
+    _ = ann.post("/pours", slab)
+    for id in ["01", "x", "2", "%ff", "1%2F1", "1;a"] {
+      expect outcome(ann.get("/pours/{id}")) == "404 not_found"
+      expect outcome(ann.delete("/pours/{id}")) == "405 method_not_allowed"
+      expect outcome(ann.put("/pours/{id}/crew", " ".repeat(65_537))) == "413 too_large"
+    }
+
+    expect outcome(ann.call("GET", "/pours/1", "not JSON")) == "200"
+    expect outcome(ann.call("GET", "/pours/1", " ".repeat(65_537))) == "413 too_large"
+  })
+}

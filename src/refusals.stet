@@ -9,6 +9,7 @@ pub table Refusal    | status: u16 {
   not_found          | 404
   method_not_allowed | 405
   too_large          | 413
+  forbidden          | 403
   bad_json           | 400
   missing_field      | 400
   invalid_field      | 400

@@ -1,9 +1,28 @@
 // Reads what callers send. The library's typed inputs aren't used, because here a repeated key is
 // allowed, and a missing field outranks an invalid one wherever they stand.
 import json
+import url
 import ./plans { Minutes, Plan, Slump }
 import ./pours { Crew, OrderLitres, Pour, PourName }
 import ./refusals { Refusal }
+
+pub fn pour_id(segment: Str) -> Int {
+  if segment.starts_with("0") or not is_digits(segment) { fail Refusal.not_found }
+  segment.to_int() else fail Refusal.not_found
+}
+
+// Reads the parameter `after` from a request's path and query.
+pub fn after(target: Str) -> Int {
+  query = target.cut('?').1 else return 0
+  params = url.parse_query(query)
+  sent = params.last_where(param => param.name == "after") else return 0
+  if sent.value.size > 9 or not is_digits(sent.value) { fail Refusal.invalid_field }
+  valid(sent.value.to_int())
+}
+
+fn is_digits(sent: Str) -> Bool {
+  not sent.is_empty() and sent.bytes.all(byte => byte.is_digit())
+}
 
 // `callers` is the names in TOKENS.
 pub fn new_pour(body: [u8], owner: Str, callers: [Text]) -> Pour {
@@ -20,6 +39,11 @@ pub fn new_pour(body: [u8], owner: Str, callers: [Text]) -> Pour {
     plan: Plan { max_age_min, slump_min_mm, slump_max_mm },
     ordered_l: valid(OrderLitres.of(integer(sent.at("ordered_l")))),
   }
+}
+
+pub fn new_crew(body: [u8], owner: Str, callers: [Text]) -> Crew {
+  sent = object(body, ["crew"])
+  crew(sent.at("crew"), owner, callers)
 }
 
 fn crew(sent: json.Node, owner: Str, callers: [Text]) -> Crew {

@@ -71,3 +71,16 @@ test "an unknown field is ignored, so long as it's JSON" {
   expect read_pour(changed(slab, deep.replace(`"\ud83d"`, "1 2"))) fails :bad_json
   expect read_pour(changed(slab, `"other":1e999`)) == read_pour(slab)
 }
+
+test "an id is decimal, with no leading zero" {
+  expect pour_id("10") == 10
+  expect pour_id(each("", "0", "01", "+1", "-1", "1.0", "1 ", "x", "9".repeat(30))) fails :not_found
+}
+
+test "`after` is 1 to 9 digits, and the last one counts" {
+  expect after("/pours") == 0 and after("/pours?") == 0 and after("/pours?other=%ff") == 0
+  expect after("/pours?after=000000007") == 7 and after("/pours?after=999999999") == 999_999_999
+  expect after("/pours?after=x&other&after=%32") == 2
+  query = each("after", "after=", "after=-1", "after=+1", "after=1000000000", "after=1&after=x")
+  expect after("/pours?{query}") fails :invalid_field
+}

@@ -8,7 +8,24 @@ import ./requests
 import ./state { State, database }
 import ./views
 
-pub fn add_routes(edit router: http.Router<Text>) { router.write("POST /pours", create_pour) }
+pub fn add_routes(edit router: http.Router<Text>) {
+  router.write("POST /pours", create_pour)
+  router.read("GET /pours", list_pours)
+  router.read("GET /pours/:id", show_pour)
+  router.write("PUT /pours/:id/crew", set_crew)
+}
+
+// The checks that come before any handler: the token, the path, the method and the body's size.
+pub data SpecOrder {}
+
+pub SpecOrder is http.Order<Text> {
+  fn answer(self, edit arrived: http.Arrived<Text>, steps: http.OrderSteps<Text>) -> Response {
+    arrived.require_caller()
+    route = arrived.require_route()
+    arrived.blank_unreadable()  // An id such as %ff names no pour, and that ranks below a 413.
+    arrived.run(steps, route)
+  }
+}
 
 fn create_pour(caller: SignedIn<Text>, request: Request, body: Body) -> Response {
   change(request, caller, (state, user) => {
@@ -16,6 +33,31 @@ fn create_pour(caller: SignedIn<Text>, request: Request, body: Body) -> Response
     id = state.create(pour)
     http.json_of(201, views.of_pour(id, pour))
   })
+}
+
+fn list_pours(caller: SignedIn<Text>, request: Request) -> views.PageView {
+  look(request, state => views.of_page(state.page_for(caller.id, requests.after(request.target()))))
+}
+
+fn show_pour(caller: SignedIn<Text>, request: Request, id: Str) -> views.PourView {
+  look(request, state => {
+    pour_id = requests.pour_id(id)
+    views.of_pour(pour_id, state.pour_for(caller.id, pour_id, :read))
+  })
+}
+
+fn set_crew(caller: SignedIn<Text>, request: Request, id: Str, body: Body) -> Response {
+  change(request, caller, (state, user) => {
+    pour_id = requests.pour_id(id)
+    pour = state.pour_for(user, pour_id, :change_crew)
+    crew = requests.new_crew(body.bytes, pour.owner, caller_names())
+    http.json_of(200, views.of_pour(pour_id, state.set_crew(pour_id, crew)))
+  })
+}
+
+// Runs `find` on the state as it is at one moment.
+inline fn look<T: Copy + Owned>(request: Request, find: pure fn(State) -> T fails Refusal) -> T {
+  database.read(request, state => find(state) catch refusal { fail refusal.to_error() })
 }
 
 // Runs `act` as one transaction, and gives it the caller's name. A refusal saves nothing.

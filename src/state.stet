@@ -1,11 +1,11 @@
 // What the service stores, and the changes that can be made to it.
 import server/saved_state
 import server/store
-import ./pours { Pour }
+import ./pours { Action, Crew, Pour, may }
 import ./refusals { Refusal }
 
 pub type State {
-  pub readonly pours: store.Table<Int, Pour, store.InMemory, PourIndexes> = store.Table(),  // by id
+  pours: store.Table<Int, Pour, store.InMemory, PourIndexes> = store.Table(),  // by id
 }
 
 pub State is store.Tables
@@ -23,16 +23,60 @@ pub State is saved_state.Stored {
 
     kept_pours_stand = tx.keeps_rule("a pour keeps its id, name, owner and plan", pours_stand)
     proved require kept_pours_stand
+
+    by_owner = pours.all_changes(before.pours, (_, old_pour, new_pour) => {
+      now = new_pour else return true
+      now.owner == tx.user_id or (old_pour is some(was) and now.crew == was.crew)
+    })
+
+    kept_by_owner = tx.keeps_rule("only its owner creates a pour or changes its crew", by_owner)
+    proved require kept_by_owner
   }
 }
 
 pub const database = saved_state.Database<State>.new()
 
-pub data PourIndexes { owner: store.Index<Text> }
+// A member is a pour's owner or one of its crew.
+pub data PourIndexes { owner: store.Index<Text>, member: store.Index<Text> }
 
 pub PourIndexes is store.Indexes<Int, Pour> {
-  fn add_keys(edit self, _id: Int, pour: Pour) { @owner.add(pour.owner) }
+  fn add_keys(edit self, _id: Int, pour: Pour) {
+    @owner.add(pour.owner)
+    @member.add(pour.owner)
+    for name in pour.crew { @member.add(name) }
+  }
 }
+
+// ## Reading
+
+// Returns a pour, if the caller may do this to it. To a stranger, it doesn't exist.
+pub fn State.pour_for(self, caller: Str, id: Int, action: Action) -> Pour {
+  claim succeeds == (@pours.row(id) is some(stored) and may(caller, stored, action))
+  claim if succeeds { @pours.row(id) == some(result) }
+  claim if fails Refusal.forbidden { @pours.row(id) is some(stored) and stored.crew.has(caller) }
+
+  pour = @pours.get(id) else fail Refusal.not_found
+  if not may(caller, pour, :read) { fail Refusal.not_found }
+  if not may(caller, pour, action) { fail Refusal.forbidden }
+  pour
+}
+
+const page_size = 100
+
+pub data Page { pours: List<(Int, Pour)>, next: Int? }
+
+pub fn State.page_for(self, caller: Str, after: Int) -> Page {
+  // One more than a page shows whether any remain.
+  var found =
+    @pours.all_with_key(it => it.member, caller).after(after).limit(page_size + 1).to_list()
+  next = if found.size > page_size { some(found[page_size - 1].0) } else { none }
+  found.truncate(page_size)
+  Page { pours: found, next }
+}
+
+// ## Changing
+//
+// Where one of these takes an id, `pour_for` has to have allowed it in the same change.
 
 // The defaults are the service's limits. Tests pass smaller ones.
 pub data Quotas { pours_per_owner: Int = 10_000, pours: Int = 100_000 }
@@ -46,3 +90,11 @@ pub fn State.create(edit self, take pour: Pour, quotas: Quotas = Quotas {}) -> I
   @pours.insert(id, pour)
   id
 }
+
+pub fn State.set_crew(edit self, id: Int, take crew: Crew) -> Pour {
+  pour = Pour { ..@pour(id), crew }
+  @pours.put(id, pour)
+  pour
+}
+
+fn State.pour(self, id: Int) -> Pour { @pours.get(id) else panic("pour_for has just found it") }

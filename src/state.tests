@@ -5,6 +5,23 @@ fn pour_of(owner: Str) -> Pour {
   Pour { name: "Slab", owner, crew: ["bob"], plan, ordered_l: 20_000 }
 }
 
+test "a page has the caller's first 100 pours, and a `next` only if more remain" {
+  var state = State {}
+  for _ in 0..101 {
+    _ = state.create(pour_of("ann"))
+    _ = state.create(Pour { ..pour_of("cat"), crew: [] })
+  }
+
+  caller = each("ann", "bob")
+  first = state.page_for(caller, 0)
+  expect first.pours.map(row => row.0) == List.filled_by(100, i => 2 * i + 1) and first.next == 199
+  expect state.page_for(caller, 199).pours.map(row => row.0) == [201]
+
+  rest = state.page_for(caller, 1)
+  expect rest.pours.size == 100 and rest.next is none
+  expect state.page_for("dan", 0) == Page { pours: [], next: none }
+}
+
 test "pours are limited for each owner and in all" {
   quotas = Quotas { pours_per_owner: 2, pours: 3 }
   var state = State {}
@@ -34,4 +51,15 @@ test "the rules refuse to rewrite or remove a pour" {
   }
 
   expect not obeys_rules(before, after, "ann")
+}
+
+test "the rules let only its owner create a pour or change its crew" {
+  empty = State {}
+  var created = copy empty
+  id = created.create(pour_of("ann"))
+  expect obeys_rules(empty, created, "ann") and not obeys_rules(empty, created, "bob")
+
+  var after = copy created
+  _ = after.set_crew(id, ["bob", "cat"])
+  expect obeys_rules(created, after, "ann") and not obeys_rules(created, after, "bob")
 }

@@ -1,6 +1,7 @@
 // The records as callers see them.
 import json { Json }
 import ./pours { Pour, Status }
+import ./state { Page }
 
 pub data PourView is Json {
   id: Int,
@@ -26,4 +27,11 @@ pub fn of_pour(id: Int, pour: Pour) -> PourView {
     slump_max_mm: pour.plan.slump_max_mm,
     ordered_l: pour.ordered_l,
   }
+}
+
+pub data PageView { pours: List<PourView>, next: Int? }
+pub PageView is Json { writes_null = true }
+
+pub fn of_page(page: Page) -> PageView {
+  PageView { pours: page.pours.map(((id, pour)) => of_pour(id, pour)), next: page.next }
 }
