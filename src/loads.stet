@@ -1,0 +1,87 @@
+// One truckload, from the gate until it's placed or rejected.
+import ./plans { Plan, Reason, Slump, gate }
+import ./times { Time }
+
+pub type Volume = Int where 1 <= it <= 20_000
+pub type Note = Text where 1 <= it.char_count() <= 500
+
+// What a caller logs under a ticket.
+pub data Delivery { volume_l: Volume, batched_at: Time, tested_at: Time, slump_mm: Slump }
+  where batched_at <= tested_at
+
+pub data Placement { placed_l: Volume, finished_at: Time }
+
+pub type Fate = accepted | placed(Placement) | failed_gate(List<Reason>) | rejected_by_hand(Note)
+
+pub data Load { delivery: Delivery, fate: Fate }
+  where if fate is :placed(placement) { placement.placed_l <= delivery.volume_l } else { true }
+
+// ## Where a load's litres are
+
+pub fn Load.on_site_l(self) -> Int {
+  if @fate is :accepted { @delivery.volume_l } else { 0 }
+}
+
+pub fn Load.placed_l(self) -> Int {
+  if @fate is :placed(placement) { placement.placed_l } else { 0 }
+}
+
+pub fn Load.returned_l(self) -> Int {
+  if @fate is :placed(placement) { @delivery.volume_l - placement.placed_l } else { 0 }
+}
+
+pub fn Load.rejected_l(self) -> Int {
+  if @fate is :failed_gate(_) | :rejected_by_hand(_) { @delivery.volume_l } else { 0 }
+}
+
+// ## What can happen to it
+
+pub fn arrive(plan: Plan, delivery: Delivery) -> Load {
+  claim result.delivery == delivery
+  claim (result.fate is :accepted)
+    == (delivery.tested_at - delivery.batched_at <= plan.max_age_min * 60
+      and plan.slump_min_mm <= delivery.slump_mm <= plan.slump_max_mm)
+
+  reasons = gate(plan, delivery.batched_at, delivery.tested_at, delivery.slump_mm)
+  Load { delivery, fate: if reasons.is_empty() { :accepted } else { :failed_gate(reasons) } }
+}
+
+pub type Verdict = allowed | already_settled | before_test | too_old | over_volume | no_volume
+
+pub fn place(plan: Plan, load: Load, finished_at: Time, placed_l: Int) -> (Verdict, Load) {
+  // P3
+  claim (result.0 is :allowed)
+    == (load.fate is :accepted
+      and finished_at >= load.delivery.tested_at
+      and finished_at - load.delivery.batched_at <= plan.max_age_min * 60
+      and 1 <= placed_l <= load.delivery.volume_l)
+  claim if result.0 is :allowed {
+    result.1.placed_l() + result.1.returned_l() == load.delivery.volume_l
+  } else {
+    result.1 == load
+  }
+
+  // The record shows what the crew reported, and the supplier's ticket isn't altered.
+  claim if result.0 is :allowed {
+    result.1.fate is :placed(kept) and kept.placed_l == placed_l and kept.finished_at == finished_at
+  }
+
+  claim result.1.delivery == load.delivery
+
+  delivery = load.delivery
+  if load.fate is not :accepted { return (:already_settled, load) }
+  if finished_at < delivery.tested_at { return (:before_test, load) }
+  if plan.is_too_old(delivery.batched_at, finished_at) { return (:too_old, load) }
+  if placed_l > delivery.volume_l { return (:over_volume, load) }
+  if placed_l < 1 { return (:no_volume, load) }
+  (:allowed, Load { delivery, fate: :placed(Placement { placed_l, finished_at }) })
+}
+
+// Returns none if the load is already settled.
+pub fn reject(load: Load, note: Note) -> Load? {
+  claim (result is not none) == (load.fate is :accepted)
+  claim if result is some(rejected) { rejected.rejected_l() == load.delivery.volume_l }
+
+  if load.fate is not :accepted { return none }
+  Load { delivery: load.delivery, fate: :rejected_by_hand(note) }
+}
