@@ -11,6 +11,7 @@ test "pours are numbered in order, across owners, refusals and restarts" {
     first = client("ann").post("/pours", slab)
     expect first.status() == 201 and first.header("content-type") == "application/json"
     expect first.int_at("id") == 1 and first.text_at("owner") == "ann"
+    expect first.int_at("outstanding_l") == 20_000 and first.int_at("cancelled_l") == 0
     expect outcome(client("bob").post("/pours", slab)) == "400 invalid_field"
     kill()
     start([])

@@ -1,10 +1,9 @@
 // A pour, and the decisions that need nothing but the pour.
 import ./plans { Plan }
+import ./totals { OrderLitres, Status, Tally, Totals }
 
 pub type PourName = Text where 1 <= it.char_count() <= 100
-pub type OrderLitres = Int where 1 <= it <= 20_000_000
 pub type Crew = List<Text> where it.size <= 50
-pub type Status = open | closed
 
 pub data Pour {
   name: PourName,
@@ -13,6 +12,13 @@ pub data Pour {
   plan: Plan,
   ordered_l: OrderLitres,
   status: Status = :open,
+  tally: Tally = Tally {},
+} where tally.delivered_l() <= ordered_l
+
+pub fn Pour.totals(self) -> Totals {
+  claim result.account_for(@ordered_l)
+
+  @tally.totals(@ordered_l, @status)
 }
 
 pub type Action = read | log | place | reject | change_order | change_crew | close

@@ -3,8 +3,9 @@
 import json
 import url
 import ./plans { Minutes, Plan, Slump }
-import ./pours { Crew, OrderLitres, Pour, PourName }
+import ./pours { Crew, Pour, PourName }
 import ./refusals { Refusal }
+import ./totals { OrderLitres }
 
 pub fn pour_id(segment: Str) -> Int {
   if segment.starts_with("0") or not is_digits(segment) { fail Refusal.not_found }

@@ -1,7 +1,9 @@
 // The records as callers see them.
+import format
 import json { Json }
-import ./pours { Pour, Status }
+import ./pours { Pour }
 import ./state { Page }
+import ./totals { Status, Totals }
 
 pub data PourView is Json {
   id: Int,
@@ -13,6 +15,7 @@ pub data PourView is Json {
   slump_min_mm: Int,
   slump_max_mm: Int,
   ordered_l: Int,
+  totals: format.Flat<Totals>,
 }
 
 pub fn of_pour(id: Int, pour: Pour) -> PourView {
@@ -26,6 +29,7 @@ pub fn of_pour(id: Int, pour: Pour) -> PourView {
     slump_min_mm: pour.plan.slump_min_mm,
     slump_max_mm: pour.plan.slump_max_mm,
     ordered_l: pour.ordered_l,
+    totals: format.Flat(pour.totals()),
   }
 }
 
