@@ -1,4 +1,5 @@
 // What the scenes share.
+import json
 import server/scenarios { Reply, TestClient, as_user }
 
 pub const tokens = "TOKENS=" + ["ann", "bob", "cat"].map(name => "{name}:{token(name)}").join(",")
@@ -20,3 +21,14 @@ pub fn changed(object: Str, members: Str) -> Text { "{object.trim_suffix("}")},{
 
 pub const slab = `{"name":"Slab A","ordered_l":20000,"max_age_min":90,"slump_min_mm":75,`
   + `"slump_max_mm":125,"crew":["bob"]}`
+
+// A load that passes the gate of `slab`, and may be placed until 09:30:00.
+pub fn truck(ticket: Str, volume_l: Int) -> Text {
+  json.object()
+    .put("ticket", ticket)
+    .put("volume_l", volume_l)
+    .put("batched_at", "2025-05-01T08:00:00Z")
+    .put("tested_at", "2025-05-01T08:40:00Z")
+    .put("slump_mm", 125)
+    .finish()
+}

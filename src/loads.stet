@@ -2,6 +2,10 @@
 import ./plans { Plan, Reason, Slump, gate }
 import ./times { Time }
 
+pub type Ticket = Text
+  where 1 <= it.size <= 32
+    and it.bytes.all(byte => byte.is_letter() or byte.is_digit() or byte == '-')
+
 pub type Volume = Int where 1 <= it <= 20_000
 pub type Note = Text where 1 <= it.char_count() <= 500
 
@@ -15,6 +19,10 @@ pub type Fate = accepted | placed(Placement) | failed_gate(List<Reason>) | rejec
 
 pub data Load { delivery: Delivery, fate: Fate }
   where if fate is :placed(placement) { placement.placed_l <= delivery.volume_l } else { true }
+
+// A load as it stands in a pour's log.
+pub data Entry { pour_id: Int, ticket: Ticket, load: Load, logged_by: Text, settled_by: Text? }
+  where (settled_by is none) == (load.fate is :accepted)
 
 // ## Where a load's litres are
 

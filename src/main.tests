@@ -1,6 +1,6 @@
 // These scenes run the real server on a simulated network, disk and clock.
 import server/scenarios { anonymous, kill, start }
-import ./helpers { changed, client, outcome, slab, token, tokens }
+import ./helpers { changed, client, outcome, slab, token, tokens, truck }
 
 with scenarios
 
@@ -92,5 +92,49 @@ test "an id that names no pour still fits its route" {
 
     expect outcome(ann.call("GET", "/pours/1", "not JSON")) == "200"
     expect outcome(ann.call("GET", "/pours/1", " ".repeat(65_537))) == "413 too_large"
+  })
+}
+
+test "loads go through the gate, use up the order, and are listed as logged" {
+  with_server(() => {
+    (ann, bob, cat) = (client("ann"), client("bob"), client("cat"))
+    _ = ann.post("/pours", slab)
+    accepted = bob.post("/pours/1/loads", truck("t9", 8000))
+    expect accepted.status() == 201
+    expect accepted.body == changed(
+      truck("t9", 8000),
+      `"logged_by":"bob","state":"accepted","reasons":[],"placed_l":0,"returned_l":0,`
+        + `"finished_at":null,"note":null,"settled_by":null`,
+    )
+
+    too_stiff = changed(truck("T9", 12_001), `"slump_mm":74`)
+    expect outcome(ann.post("/pours/1/loads", too_stiff)) == "409 over_order"
+    rejected = ann.post("/pours/1/loads", changed(too_stiff, `"volume_l":12000`))
+    expect rejected.status() == 201 and rejected.json_at("reasons") == `["slump_low"]`
+    expect rejected.text_at("state") == "rejected" and rejected.text_at("settled_by") == "ann"
+    expect outcome(ann.post("/pours/1/loads", truck("T3", 1))) == "409 over_order"
+
+    pour = bob.get("/pours/1")
+    expect pour.int_at("on_site_l") == 8000 and pour.int_at("rejected_l") == 12_000
+    expect bob.get("/pours/1/loads").body == `{"loads":[` + "{accepted.body},{rejected.body}]}"
+    expect outcome(cat.get("/pours/1/loads")) == "404 not_found"
+    expect outcome(cat.post("/pours/1/loads", "")) == "404 not_found"
+  })
+}
+
+test "a ticket may be repeated on a full pour, but only with the same fields" {
+  with_server(() => {
+    ann = client("ann")
+    _ = ann.post("/pours", slab)
+    sent = truck("T1", 20_000)
+    first = client("bob").post("/pours/1/loads", sent)
+    again = ann.post("/pours/1/loads", sent)
+    expect again.status() == 200 and again.body == first.body
+
+    for (was, now) in [("20000", "1"), ("08:00", "08:01"), ("08:40", "08:41"), ("125", "124")] {
+      expect outcome(ann.post("/pours/1/loads", sent.replace(was, now))) == "409 ticket_conflict"
+    }
+
+    expect ann.get("/pours/1/loads").int_at("loads.size") == 1
   })
 }

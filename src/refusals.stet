@@ -14,6 +14,9 @@ pub table Refusal    | status: u16 {
   missing_field      | 400
   invalid_field      | 400
   limit_reached      | 409
+  ticket_conflict    | 409
+  pour_closed        | 409
+  over_order         | 409
 }
 
 pub fn Refusal.to_error(self) -> error.Error { error.new(@status, code: "{self}") }

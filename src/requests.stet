@@ -2,9 +2,11 @@
 // allowed, and a missing field outranks an invalid one wherever they stand.
 import json
 import url
+import ./loads { Delivery, Ticket, Volume }
 import ./plans { Minutes, Plan, Slump }
 import ./pours { Crew, Pour, PourName }
 import ./refusals { Refusal }
+import ./times { Time }
 import ./totals { OrderLitres }
 
 pub fn pour_id(segment: Str) -> Int {
@@ -47,6 +49,17 @@ pub fn new_crew(body: [u8], owner: Str, callers: [Text]) -> Crew {
   crew(sent.at("crew"), owner, callers)
 }
 
+pub fn new_load(body: [u8]) -> (Ticket, Delivery) {
+  sent = object(body, ["ticket", "volume_l", "batched_at", "tested_at", "slump_mm"])
+  ticket = valid(Ticket.of(text(sent.at("ticket"))))
+  volume_l = valid(Volume.of(integer(sent.at("volume_l"))))
+  slump_mm = valid(Slump.of(integer(sent.at("slump_mm"))))
+  batched_at = time(sent.at("batched_at"))
+  tested_at = time(sent.at("tested_at"))
+  if tested_at < batched_at { fail Refusal.invalid_field }
+  (ticket, Delivery { volume_l, batched_at, tested_at, slump_mm })
+}
+
 fn crew(sent: json.Node, owner: Str, callers: [Text]) -> Crew {
   items = sent.as_list() else fail Refusal.invalid_field
   var names = List<Text>()
@@ -81,5 +94,7 @@ fn text(sent: json.Node) -> Text {
   if json.has_lone_surrogate(sent.json()) { fail Refusal.invalid_field }
   decoded
 }
+
+fn time(sent: json.Node) -> Time { valid(times.parse(text(sent))) }
 
 fn valid<T>(take value: T?) -> T { value else fail Refusal.invalid_field }

@@ -1,4 +1,4 @@
-import ./helpers { changed, slab }
+import ./helpers { changed, slab, truck }
 
 fn read_pour(body: [u8]) -> Pour { new_pour(body, "ann", ["ann", "bob", "cat"]) }
 
@@ -83,4 +83,26 @@ test "`after` is 1 to 9 digits, and the last one counts" {
   expect after("/pours?after=x&other&after=%32") == 2
   query = each("after", "after=", "after=-1", "after=+1", "after=1000000000", "after=1&after=x")
   expect after("/pours?{query}") fails :invalid_field
+}
+
+test "a load's fields are all required, and are checked" {
+  for field in ["ticket", "volume_l", "batched_at", "tested_at", "slump_mm"] {
+    expect new_load(truck("", 0).replace(field, "other")) fails :missing_field
+    expect new_load(changed(truck("T1", 1), "\"{field}\":null")) fails :invalid_field
+  }
+
+  for ticket in ["", "a b", "a_b", "é", "a".repeat(33)] {
+    expect new_load(truck(ticket, 1)) fails :invalid_field
+  }
+
+  expect new_load(truck("T1", each(0, 20_001))) fails :invalid_field
+  expect new_load(truck("aZ9-".repeat(8), 20_000)).1.volume_l == 20_000
+  expect new_load(changed(truck("T1", 1), `"slump_mm":301`)) fails :invalid_field
+}
+
+test "a load may be tested as it's batched, but no earlier" {
+  sent = truck("T1", 1)
+  delivery = new_load(sent.replace("08:40:00", "08:00:00")).1
+  expect delivery.tested_at == delivery.batched_at
+  expect new_load(sent.replace("08:40:00", "07:59:59")) fails :invalid_field
 }

@@ -13,6 +13,8 @@ pub fn add_routes(edit router: http.Router<Text>) {
   router.read("GET /pours", list_pours)
   router.read("GET /pours/:id", show_pour)
   router.write("PUT /pours/:id/crew", set_crew)
+  router.write("POST /pours/:id/loads", log_load)
+  router.read("GET /pours/:id/loads", list_loads)
 }
 
 // The checks that come before any handler: the token, the path, the method and the body's size.
@@ -53,6 +55,20 @@ fn set_crew(caller: SignedIn<Text>, request: Request, id: Str, body: Body) -> Re
     crew = requests.new_crew(body.bytes, pour.owner, caller_names())
     http.json_of(200, views.of_pour(pour_id, state.set_crew(pour_id, crew)))
   })
+}
+
+fn log_load(caller: SignedIn<Text>, request: Request, id: Str, body: Body) -> Response {
+  change(request, caller, (state, user) => {
+    pour_id = requests.pour_id(id)
+    _ = state.pour_for(user, pour_id, :log)
+    (ticket, delivery) = requests.new_load(body.bytes)
+    logged = state.log(user, pour_id, ticket, delivery)
+    http.json_of(if logged.is_repeat { 200 } else { 201 }, views.of_entry(logged.entry))
+  })
+}
+
+fn list_loads(caller: SignedIn<Text>, request: Request, id: Str) -> views.LogView {
+  look(request, state => views.of_entries(state.entries_for(caller.id, requests.pour_id(id))))
 }
 
 // Runs `find` on the state as it is at one moment.

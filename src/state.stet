@@ -1,11 +1,13 @@
 // What the service stores, and the changes that can be made to it.
 import server/saved_state
 import server/store
+import ./loads { Delivery, Entry, Ticket, arrive }
 import ./pours { Action, Crew, Pour, may }
 import ./refusals { Refusal }
 
 pub type State {
-  pours: store.Table<Int, Pour, store.InMemory, PourIndexes> = store.Table(),  // by id
+  pours: store.Table<Int, Pour, store.InMemory, PourIndexes> = store.Table(),      // by id
+  entries: store.Table<Int, Entry, store.InMemory, EntryIndexes> = store.Table(),  // as logged
 }
 
 pub State is store.Tables
@@ -13,7 +15,7 @@ pub State is store.Tables
 pub State is saved_state.Stored {
   // These run after every change, and are proved of every route, including any that's added later.
   fn rules(before: State, after: State, edit tx: saved_state.Tx) {
-    State { pours } = after
+    State { pours, entries: _ } = after
 
     pours_stand = pours.all_changes(before.pours, (_, old_pour, new_pour) => {
       was = old_pour else return true
@@ -47,6 +49,15 @@ pub PourIndexes is store.Indexes<Int, Pour> {
   }
 }
 
+pub data EntryIndexes { pour: store.Index<Int>, ticket: store.Index<(Int, Text)> }
+
+pub EntryIndexes is store.Indexes<Int, Entry> {
+  fn add_keys(edit self, _serial: Int, entry: Entry) {
+    @pour.add(entry.pour_id)
+    @ticket.add_unique((entry.pour_id, entry.ticket))
+  }
+}
+
 // ## Reading
 
 // Returns a pour, if the caller may do this to it. To a stranger, it doesn't exist.
@@ -74,12 +85,27 @@ pub fn State.page_for(self, caller: Str, after: Int) -> Page {
   Page { pours: found, next }
 }
 
+pub fn State.entries_for(self, caller: Str, id: Int) -> List<Entry> {
+  claim succeeds == (@pours.row(id) is some(pour) and may(caller, pour, :read))
+  claim if succeeds {
+    every entry in result { entry.pour_id == id }
+  }
+
+  _ = @pour_for(caller, id, :read)
+  @entries.all_with_key(it => it.pour, id).values()
+}
+
 // ## Changing
 //
 // Where one of these takes an id, `pour_for` has to have allowed it in the same change.
 
 // The defaults are the service's limits. Tests pass smaller ones.
-pub data Quotas { pours_per_owner: Int = 10_000, pours: Int = 100_000 }
+pub data Quotas {
+  pours_per_owner: Int = 10_000,
+  pours: Int = 100_000,
+  loads_per_pour: Int = 5000,
+  loads: Int = 2_000_000,
+}
 
 // Returns the new pour's id.
 pub fn State.create(edit self, take pour: Pour, quotas: Quotas = Quotas {}) -> Int {
@@ -94,6 +120,43 @@ pub fn State.create(edit self, take pour: Pour, quotas: Quotas = Quotas {}) -> I
 pub fn State.set_crew(edit self, id: Int, take crew: Crew) -> Pour {
   pour = Pour { ..@pour(id), crew }
   @pours.put(id, pour)
+  pour
+}
+
+pub data Logged { entry: Entry, is_repeat: Bool }
+
+pub fn State.log(
+  edit self,
+  caller: Str,
+  id: Int,
+  ticket: Ticket,
+  delivery: Delivery,
+  quotas: Quotas = Quotas {},
+) -> Logged {
+  if @entries.find(it => it.ticket, (id, ticket)) is some((_, earlier)) {
+    if earlier.load.delivery != delivery { fail Refusal.ticket_conflict }
+    return Logged { entry: earlier, is_repeat: true }
+  }
+
+  pour = @open_pour(id)
+  if delivery.volume_l > pour.totals().outstanding_l { fail Refusal.over_order }
+
+  in_pour = @entries.count_by(it => it.pour, id)
+  if in_pour >= quotas.loads_per_pour or @entries.size() >= quotas.loads {
+    fail Refusal.limit_reached
+  }
+
+  load = arrive(pour.plan, delivery)
+  settled_by: Text? = if load.fate is :accepted { none } else { caller }
+  entry = Entry { pour_id: id, ticket, load, logged_by: caller, settled_by }
+  @entries.insert(@entries.size() + 1, entry)
+  @pours.put(id, Pour { ..pour, tally: pour.tally.plus(load) })
+  Logged { entry, is_repeat: false }
+}
+
+fn State.open_pour(self, id: Int) -> Pour {
+  pour = @pour(id)
+  if pour.status is :closed { fail Refusal.pour_closed }
   pour
 }
 

@@ -1,3 +1,4 @@
+import ./loads { Volume }
 import ./plans { Plan }
 
 fn pour_of(owner: Str) -> Pour {
@@ -30,6 +31,25 @@ test "pours are limited for each owner and in all" {
   expect state.create(pour_of("ann"), quotas) fails :limit_reached
   expect state.create(pour_of("cat"), quotas) == 3
   expect state.create(pour_of("cat"), quotas) fails :limit_reached
+}
+
+const batched = 1_746_086_400
+
+fn delivery_of(volume_l: Volume) -> Delivery {
+  Delivery { volume_l, batched_at: batched, tested_at: batched + 2400, slump_mm: 100 }
+}
+
+test "loads are limited for each pour and in all, and that is the last check" {
+  quotas = Quotas { loads_per_pour: 2, loads: 3 }
+  var state = State {}
+  (slab, wall) = (state.create(pour_of("ann")), state.create(pour_of("ann")))
+  for ticket in ["A", "B"] { _ = state.log("ann", slab, ticket, delivery_of(1), quotas) }
+  expect state.log("ann", slab, "C", delivery_of(1), quotas) fails :limit_reached
+  expect state.log("ann", slab, "C", delivery_of(20_000), quotas) fails :over_order
+  expect state.log("ann", slab, "B", delivery_of(1), quotas).is_repeat
+
+  expect not state.log("ann", wall, "A", delivery_of(1), quotas).is_repeat
+  expect state.log("ann", wall, "B", delivery_of(1), quotas) fails :limit_reached
 }
 
 fn obeys_rules(before: State, after: State, user: Str) -> Bool {

@@ -1,8 +1,10 @@
 // The records as callers see them.
 import format
 import json { Json }
+import ./loads { Entry }
 import ./pours { Pour }
 import ./state { Page }
+import ./times
 import ./totals { Status, Totals }
 
 pub data PourView is Json {
@@ -39,3 +41,58 @@ pub PageView is Json { writes_null = true }
 pub fn of_page(page: Page) -> PageView {
   PageView { pours: page.pours.map(((id, pour)) => of_pour(id, pour)), next: page.next }
 }
+
+pub type LoadState = accepted | placed | rejected
+
+pub data LoadView {
+  ticket: Text,
+  volume_l: Int,
+  batched_at: Text,
+  tested_at: Text,
+  slump_mm: Int,
+  logged_by: Text,
+  state: LoadState,
+  reasons: List<Text>,
+  placed_l: Int,
+  returned_l: Int,
+  finished_at: Text?,
+  note: Text?,
+  settled_by: Text?,
+}
+
+pub LoadView is Json { writes_null = true }
+
+pub fn of_entry(entry: Entry) -> LoadView {
+  load = entry.load
+  LoadView {
+    ticket: entry.ticket,
+    volume_l: load.delivery.volume_l,
+    batched_at: times.format(load.delivery.batched_at),
+    tested_at: times.format(load.delivery.tested_at),
+    slump_mm: load.delivery.slump_mm,
+    logged_by: entry.logged_by,
+    state: match load.fate {
+      :accepted => :accepted
+      :placed(_) => :placed
+      :failed_gate(_) | :rejected_by_hand(_) => :rejected
+    },
+    reasons: match load.fate {
+      :accepted | :placed(_) => []
+      :failed_gate(reasons) => reasons.map(reason => "{reason.name}")
+      :rejected_by_hand(_) => ["manual"]
+    },
+    placed_l: load.placed_l(),
+    returned_l: load.returned_l(),
+    finished_at: if load.fate is :placed(placement) {
+      times.format(placement.finished_at)
+    } else {
+      none
+    },
+    note: if load.fate is :rejected_by_hand(note) { note } else { none },
+    settled_by: entry.settled_by,
+  }
+}
+
+pub data LogView is Json { loads: List<LoadView> }
+
+pub fn of_entries(entries: [Entry]) -> LogView { LogView { loads: entries.map(of_entry) } }
