@@ -32,3 +32,8 @@ pub fn truck(ticket: Str, volume_l: Int) -> Text {
     .put("slump_mm", 125)
     .finish()
 }
+
+// `clock` is a time of day, such as "09:30:00".
+pub fn placing(placed_l: Int, clock: Str) -> Text {
+  json.object().put("placed_l", placed_l).put("finished_at", "2025-05-01T{clock}Z").finish()
+}

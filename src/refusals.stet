@@ -17,6 +17,10 @@ pub table Refusal    | status: u16 {
   ticket_conflict    | 409
   pour_closed        | 409
   over_order         | 409
+  already_settled    | 409
+  before_test        | 409
+  too_old            | 409
+  over_volume        | 409
 }
 
 pub fn Refusal.to_error(self) -> error.Error { error.new(@status, code: "{self}") }

@@ -2,7 +2,7 @@
 // allowed, and a missing field outranks an invalid one wherever they stand.
 import json
 import url
-import ./loads { Delivery, Ticket, Volume }
+import ./loads { Delivery, Note, Placement, Ticket, Volume }
 import ./plans { Minutes, Plan, Slump }
 import ./pours { Crew, Pour, PourName }
 import ./refusals { Refusal }
@@ -58,6 +58,19 @@ pub fn new_load(body: [u8]) -> (Ticket, Delivery) {
   tested_at = time(sent.at("tested_at"))
   if tested_at < batched_at { fail Refusal.invalid_field }
   (ticket, Delivery { volume_l, batched_at, tested_at, slump_mm })
+}
+
+pub fn placement(body: [u8]) -> Placement {
+  sent = object(body, ["placed_l", "finished_at"])
+  Placement {
+    placed_l: valid(Volume.of(integer(sent.at("placed_l")))),
+    finished_at: time(sent.at("finished_at")),
+  }
+}
+
+pub fn note(body: [u8]) -> Note {
+  sent = object(body, ["note"])
+  valid(Note.of(text(sent.at("note"))))
 }
 
 fn crew(sent: json.Node, owner: Str, callers: [Text]) -> Crew {

@@ -1,4 +1,4 @@
-import ./helpers { changed, slab, truck }
+import ./helpers { changed, placing, slab, truck }
 
 fn read_pour(body: [u8]) -> Pour { new_pour(body, "ann", ["ann", "bob", "cat"]) }
 
@@ -105,4 +105,17 @@ test "a load may be tested as it's batched, but no earlier" {
   delivery = new_load(sent.replace("08:40:00", "08:00:00")).1
   expect delivery.tested_at == delivery.batched_at
   expect new_load(sent.replace("08:40:00", "07:59:59")) fails :invalid_field
+}
+
+test "a placing and a note are checked" {
+  expect placement(`{"placed_l":0}`) fails :missing_field
+  expect placement(placing(each(0, 20_001), "09:00:00")) fails :invalid_field
+  expect placement(placing(1, "09:00")) fails :invalid_field
+  expect placement(placing(20_000, "09:00:00")).placed_l == 20_000
+
+  expect note(`{}`) fails :missing_field
+  expect note(`{"note":""}`) fails :invalid_field
+  expect note(`{"note":"` + "é".repeat(501) + `"}`) fails :invalid_field
+  expect note(`{"note":"` + "é".repeat(500) + `"}`) == "é".repeat(500)
+  expect note(`{"note":" a\u0000\n"}`) == " a\u{0}\n"
 }

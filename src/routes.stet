@@ -15,6 +15,8 @@ pub fn add_routes(edit router: http.Router<Text>) {
   router.write("PUT /pours/:id/crew", set_crew)
   router.write("POST /pours/:id/loads", log_load)
   router.read("GET /pours/:id/loads", list_loads)
+  router.write("POST /pours/:id/loads/:ticket/place", place_load)
+  router.write("POST /pours/:id/loads/:ticket/reject", reject_load)
 }
 
 // The checks that come before any handler: the token, the path, the method and the body's size.
@@ -69,6 +71,32 @@ fn log_load(caller: SignedIn<Text>, request: Request, id: Str, body: Body) -> Re
 
 fn list_loads(caller: SignedIn<Text>, request: Request, id: Str) -> views.LogView {
   look(request, state => views.of_entries(state.entries_for(caller.id, requests.pour_id(id))))
+}
+
+fn place_load(
+  caller: SignedIn<Text>,
+  request: Request,
+  id: Str,
+  ticket: Str,
+  body: Body,
+) -> Response {
+  change(request, caller, (state, user) => {
+    serial = state.serial_for(user, requests.pour_id(id), ticket, :place)
+    http.json_of(200, views.of_entry(state.place(user, serial, requests.placement(body.bytes))))
+  })
+}
+
+fn reject_load(
+  caller: SignedIn<Text>,
+  request: Request,
+  id: Str,
+  ticket: Str,
+  body: Body,
+) -> Response {
+  change(request, caller, (state, user) => {
+    serial = state.serial_for(user, requests.pour_id(id), ticket, :reject)
+    http.json_of(200, views.of_entry(state.reject(user, serial, requests.note(body.bytes))))
+  })
 }
 
 // Runs `find` on the state as it is at one moment.

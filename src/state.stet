@@ -1,13 +1,13 @@
 // What the service stores, and the changes that can be made to it.
 import server/saved_state
 import server/store
-import ./loads { Delivery, Entry, Ticket, arrive }
+import ./loads { Delivery, Entry, Load, Note, Placement, Ticket, arrive }
 import ./pours { Action, Crew, Pour, may }
 import ./refusals { Refusal }
 
 pub type State {
   pours: store.Table<Int, Pour, store.InMemory, PourIndexes> = store.Table(),      // by id
-  entries: store.Table<Int, Entry, store.InMemory, EntryIndexes> = store.Table(),  // as logged
+  entries: store.Table<Int, Entry, store.InMemory, EntryIndexes> = store.Table(),  // by serial
 }
 
 pub State is store.Tables
@@ -95,9 +95,17 @@ pub fn State.entries_for(self, caller: Str, id: Int) -> List<Entry> {
   @entries.all_with_key(it => it.pour, id).values()
 }
 
+// Returns the serial number of a load, if the caller may do this to it.
+pub fn State.serial_for(self, caller: Str, id: Int, ticket: Str, action: Action) -> Int {
+  _ = @pour_for(caller, id, action)
+  (serial, _) = @entries.find(it => it.ticket, (id, ticket)) else fail Refusal.not_found
+  serial
+}
+
 // ## Changing
 //
-// Where one of these takes an id, `pour_for` has to have allowed it in the same change.
+// The ids and serial numbers that these take have to have been allowed in the same change, by
+// `pour_for` or `serial_for`.
 
 // The defaults are the service's limits. Tests pass smaller ones.
 pub data Quotas {
@@ -154,6 +162,35 @@ pub fn State.log(
   Logged { entry, is_repeat: false }
 }
 
+pub fn State.place(edit self, caller: Str, serial: Int, placement: Placement) -> Entry {
+  entry = @entry(serial)
+  pour = @open_pour(entry.pour_id)
+  (verdict, load) = loads.place(pour.plan, entry.load, placement.finished_at, placement.placed_l)
+  match verdict {
+    :allowed => @settle(caller, serial, load)
+    :already_settled => fail Refusal.already_settled
+    :before_test => fail Refusal.before_test
+    :too_old => fail Refusal.too_old
+    :over_volume => fail Refusal.over_volume
+    :no_volume => panic("a Placement has at least a litre")
+  }
+}
+
+pub fn State.reject(edit self, caller: Str, serial: Int, note: Note) -> Entry {
+  entry = @entry(serial)
+  _ = @open_pour(entry.pour_id)
+  load = loads.reject(entry.load, note) else fail Refusal.already_settled
+  @settle(caller, serial, load)
+}
+
+fn State.settle(edit self, caller: Str, serial: Int, load: Load) -> Entry {
+  entry = Entry { ..@entry(serial), load, settled_by: caller }
+  pour = @pour(entry.pour_id)
+  @entries.put(serial, entry)
+  @pours.put(entry.pour_id, Pour { ..pour, tally: pour.tally.settle(load) })
+  entry
+}
+
 fn State.open_pour(self, id: Int) -> Pour {
   pour = @pour(id)
   if pour.status is :closed { fail Refusal.pour_closed }
@@ -161,3 +198,7 @@ fn State.open_pour(self, id: Int) -> Pour {
 }
 
 fn State.pour(self, id: Int) -> Pour { @pours.get(id) else panic("pour_for has just found it") }
+
+fn State.entry(self, serial: Int) -> Entry {
+  @entries.get(serial) else panic("serial_for has just found it")
+}

@@ -26,6 +26,13 @@ pub fn Tally.plus(self, load: Load) -> Tally {
   }
 }
 
+// Moves an accepted load's litres to where they went when it was settled.
+pub fn Tally.settle(self, settled: Load) -> Tally {
+  claim result.delivered_l() == @delivered_l()
+
+  Tally { ..self, on_site_l: @on_site_l - settled.delivery.volume_l }.plus(settled)
+}
+
 pub data Totals {
   outstanding_l: Int,
   on_site_l: Int,
