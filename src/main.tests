@@ -1,5 +1,6 @@
 // These scenes run the real server on a simulated network, disk and clock.
-import server/scenarios { anonymous, kill, start }
+import json
+import server/scenarios { Reply, anonymous, kill, send_sigterm, start }
 import ./helpers { changed, client, outcome, placing, slab, token, tokens, truck }
 
 with scenarios
@@ -185,5 +186,108 @@ test "a load rejected by hand keeps its note, and the names of a crew that has l
     expect pour.int_at("rejected_l") == 8000 and pour.int_at("outstanding_l") == 12_000
     expect ann.post("/pours/1/loads", truck("T1", 8000)).body == rejected.body
     expect outcome(bob.post("/pours/1/loads", truck("T1", 8000))) == "404 not_found"
+  })
+}
+
+test "the owner moves the order up or down, as far as what was delivered" {
+  with_server(() => {
+    (ann, path) = (client("ann"), "/pours/1/order")
+    _ = ann.post("/pours", slab)
+    _ = ann.post("/pours/1/loads", changed(truck("T1", 8000), `"slump_mm":0`))
+    expect outcome(client("cat").put(path, "")) == "404 not_found"
+    expect outcome(client("bob").put(path, "")) == "403 forbidden"
+    expect outcome(ann.put(path, `{}`)) == "400 missing_field"
+    expect outcome(ann.put(path, `{"ordered_l":0}`)) == "400 invalid_field"
+    expect outcome(ann.put(path, `{"ordered_l":7999}`)) == "409 below_delivered"
+    expect ann.put(path, `{"ordered_l":8000}`).int_at("outstanding_l") == 0
+    expect ann.put(path, `{"ordered_l":20000000}`).int_at("outstanding_l") == 19_992_000
+  })
+}
+
+test "a closed pour changes only its crew" {
+  with_server(() => {
+    ann = client("ann")
+    _ = ann.post("/pours", slab)
+    _ = ann.post("/pours/1/loads", truck("T1", 8000))
+    _ = ann.post("/pours/1/loads/T1/reject", `{"note":"x"}`)
+    expect ann.post("/pours/1/close", "not JSON").int_at("cancelled_l") == 12_000
+    for reply in [
+      ann.post("/pours/1/close", ""),
+      ann.put("/pours/1/order", `{"ordered_l":1}`),
+      ann.post("/pours/1/loads", truck("T2", 20_000)),
+      ann.post("/pours/1/loads/T1/place", placing(1, "09:00:00")),
+      ann.post("/pours/1/loads/T1/reject", `{"note":"x"}`),
+    ] {
+      expect outcome(reply) == "409 pour_closed"
+    }
+
+    expect outcome(ann.put("/pours/1/order", `{"ordered_l":0}`)) == "400 invalid_field"
+    expect outcome(ann.post("/pours/1/loads", truck("T1", 1))) == "409 ticket_conflict"
+    expect ann.put("/pours/1/crew", `{"crew":["cat"]}`).text_at("status") == "closed"
+    expect client("cat").get("/pours/1/loads").int_at("loads.size") == 1
+
+    _ = ann.post("/pours", slab)
+    expect ann.post("/pours/2/close", "").int_at("cancelled_l") == 20_000
+  })
+}
+
+// Expects the status, and each of these members in the body.
+fn expect_reply(reply: Reply, status: Int, members: Str) {
+  expect reply.status() == status
+  (wanted, got) = (json.parse("\{{members}}"), json.parse(reply.body))
+  for member in wanted.root().entries() { expect got.at(member.name).json() == member.value.json() }
+}
+
+test "the owner's examples" {
+  with_server(() => {
+    (ann, bob, cat) = (client("ann"), client("bob"), client("cat"))
+    expect_reply(
+      ann.post("/pours", slab),
+      201,
+      `"id":1,"owner":"ann","crew":["bob"],"status":"open","ordered_l":20000,`
+        + `"outstanding_l":20000,"placed_l":0,"cancelled_l":0`,
+    )
+    expect_reply(
+      bob.post("/pours/1/loads", truck("T1", 8000)),
+      201,
+      `"ticket":"T1","state":"accepted","reasons":[],"logged_by":"bob","placed_l":0,`
+        + `"settled_by":null`,
+    )
+
+    late = truck("T2", 6000).replace("08:40", "09:31").replace("125", "130")
+    expect_reply(
+      bob.post("/pours/1/loads", late),
+      201,
+      `"ticket":"T2","state":"rejected","reasons":["age","slump_high"],"settled_by":"bob",`
+        + `"returned_l":0`,
+    )
+
+    extra =
+      truck("T3", 6001).replace("08:00", "09:00").replace("08:40", "09:35").replace("125", "100")
+    expect outcome(ann.post("/pours/1/loads", extra)) == "409 over_order"
+    expect outcome(bob.post("/pours/1/loads/T1/place", placing(7500, "09:30:01"))) == "409 too_old"
+    expect outcome(ann.post("/pours/1/close", "")) == "409 loads_on_site"
+    expect_reply(
+      ann.post("/pours/1/loads/T1/place", placing(7500, "09:30:00")),
+      200,
+      `"state":"placed","placed_l":7500,"returned_l":500,"finished_at":"2025-05-01T09:30:00Z",`
+        + `"logged_by":"bob","settled_by":"ann"`,
+    )
+    expect outcome(bob.post("/pours/1/close", "")) == "403 forbidden"
+
+    send_sigterm()
+    start([])
+    expect_reply(
+      ann.post("/pours/1/close", ""),
+      200,
+      `"id":1,"status":"closed","ordered_l":20000,"outstanding_l":0,"on_site_l":0,`
+        + `"placed_l":7500,"rejected_l":6000,"returned_l":500,"cancelled_l":6000`,
+    )
+    expect_reply(
+      bob.post("/pours/1/loads", truck("T1", 8000)),
+      200,
+      `"ticket":"T1","state":"placed","placed_l":7500,"returned_l":500`,
+    )
+    expect outcome(cat.get("/pours/1")) == "404 not_found"
   })
 }

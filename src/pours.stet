@@ -13,7 +13,7 @@ pub data Pour {
   ordered_l: OrderLitres,
   status: Status = :open,
   tally: Tally = Tally {},
-} where tally.delivered_l() <= ordered_l
+} where tally.delivered_l() <= ordered_l, status is :open or tally.on_site_l == 0
 
 pub fn Pour.totals(self) -> Totals {
   claim result.account_for(@ordered_l)

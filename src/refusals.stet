@@ -21,6 +21,8 @@ pub table Refusal    | status: u16 {
   before_test        | 409
   too_old            | 409
   over_volume        | 409
+  below_delivered    | 409
+  loads_on_site      | 409
 }
 
 pub fn Refusal.to_error(self) -> error.Error { error.new(@status, code: "{self}") }

@@ -49,6 +49,11 @@ pub fn new_crew(body: [u8], owner: Str, callers: [Text]) -> Crew {
   crew(sent.at("crew"), owner, callers)
 }
 
+pub fn new_order(body: [u8]) -> OrderLitres {
+  sent = object(body, ["ordered_l"])
+  valid(OrderLitres.of(integer(sent.at("ordered_l"))))
+}
+
 pub fn new_load(body: [u8]) -> (Ticket, Delivery) {
   sent = object(body, ["ticket", "volume_l", "batched_at", "tested_at", "slump_mm"])
   ticket = valid(Ticket.of(text(sent.at("ticket"))))

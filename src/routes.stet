@@ -13,6 +13,8 @@ pub fn add_routes(edit router: http.Router<Text>) {
   router.read("GET /pours", list_pours)
   router.read("GET /pours/:id", show_pour)
   router.write("PUT /pours/:id/crew", set_crew)
+  router.write("PUT /pours/:id/order", set_order)
+  router.write("POST /pours/:id/close", close_pour)
   router.write("POST /pours/:id/loads", log_load)
   router.read("GET /pours/:id/loads", list_loads)
   router.write("POST /pours/:id/loads/:ticket/place", place_load)
@@ -56,6 +58,23 @@ fn set_crew(caller: SignedIn<Text>, request: Request, id: Str, body: Body) -> Re
     pour = state.pour_for(user, pour_id, :change_crew)
     crew = requests.new_crew(body.bytes, pour.owner, caller_names())
     http.json_of(200, views.of_pour(pour_id, state.set_crew(pour_id, crew)))
+  })
+}
+
+fn set_order(caller: SignedIn<Text>, request: Request, id: Str, body: Body) -> Response {
+  change(request, caller, (state, user) => {
+    pour_id = requests.pour_id(id)
+    _ = state.pour_for(user, pour_id, :change_order)
+    ordered_l = requests.new_order(body.bytes)
+    http.json_of(200, views.of_pour(pour_id, state.set_order(pour_id, ordered_l)))
+  })
+}
+
+fn close_pour(caller: SignedIn<Text>, request: Request, id: Str) -> Response {
+  change(request, caller, (state, user) => {
+    pour_id = requests.pour_id(id)
+    _ = state.pour_for(user, pour_id, :close)
+    http.json_of(200, views.of_pour(pour_id, state.close(pour_id)))
   })
 }
 

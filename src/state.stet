@@ -4,6 +4,7 @@ import server/store
 import ./loads { Delivery, Entry, Load, Note, Placement, Ticket, arrive }
 import ./pours { Action, Crew, Pour, may }
 import ./refusals { Refusal }
+import ./totals { OrderLitres }
 
 pub type State {
   pours: store.Table<Int, Pour, store.InMemory, PourIndexes> = store.Table(),      // by id
@@ -129,6 +130,30 @@ pub fn State.set_crew(edit self, id: Int, take crew: Crew) -> Pour {
   pour = Pour { ..@pour(id), crew }
   @pours.put(id, pour)
   pour
+}
+
+pub fn State.set_order(edit self, id: Int, ordered_l: OrderLitres) -> Pour {
+  pour = @open_pour(id)
+  if ordered_l < pour.tally.delivered_l() { fail Refusal.below_delivered }
+
+  changed = Pour { ..pour, ordered_l }
+  @pours.put(id, changed)
+  changed
+}
+
+pub fn State.close(edit self, id: Int) -> Pour {
+  pour = @open_pour(id)
+  if pour.tally.on_site_l > 0 { fail Refusal.loads_on_site }
+
+  // These totals are final, and the bill is checked against them, so count them afresh.
+  closed = Pour { ..pour, status: :closed }
+  logged = @entries.all_with_key(it => it.pour, id).values().map(entry => entry.load)
+  if closed.totals() != totals.of_loads(closed.ordered_l, :closed, logged) {
+    panic("a pour's tally doesn't match its loads")
+  }
+
+  @pours.put(id, closed)
+  closed
 }
 
 pub data Logged { entry: Entry, is_repeat: Bool }
