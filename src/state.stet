@@ -1,10 +1,12 @@
 // What the service stores, and the changes that can be made to it.
+part rules
+
 import server/saved_state
 import server/store
 import ./loads { Delivery, Entry, Load, Note, Placement, Ticket, arrive }
 import ./pours { Action, Crew, Pour, may }
 import ./refusals { Refusal }
-import ./totals { OrderLitres }
+import ./totals { OrderLitres, Tally }
 
 pub type State {
   pours: store.Table<Int, Pour, store.InMemory, PourIndexes> = store.Table(),      // by id
@@ -12,30 +14,6 @@ pub type State {
 }
 
 pub State is store.Tables
-
-pub State is saved_state.Stored {
-  // These run after every change, and are proved of every route, including any that's added later.
-  fn rules(before: State, after: State, edit tx: saved_state.Tx) {
-    State { pours, entries: _ } = after
-
-    pours_stand = pours.all_changes(before.pours, (_, old_pour, new_pour) => {
-      was = old_pour else return true
-      now = new_pour else return false
-      now.name == was.name and now.owner == was.owner and now.plan == was.plan
-    })
-
-    kept_pours_stand = tx.keeps_rule("a pour keeps its id, name, owner and plan", pours_stand)
-    proved require kept_pours_stand
-
-    by_owner = pours.all_changes(before.pours, (_, old_pour, new_pour) => {
-      now = new_pour else return true
-      now.owner == tx.user_id or (old_pour is some(was) and now.crew == was.crew)
-    })
-
-    kept_by_owner = tx.keeps_rule("only its owner creates a pour or changes its crew", by_owner)
-    proved require kept_by_owner
-  }
-}
 
 pub const database = saved_state.Database<State>.new()
 

@@ -52,34 +52,126 @@ test "loads are limited for each pour and in all, and that is the last check" {
   expect state.log("ann", wall, "B", delivery_of(1), quotas) fails :limit_reached
 }
 
-fn obeys_rules(before: State, after: State, user: Str) -> Bool {
+// ## The rules
+//
+// A rule that allows too much is still proved, so each of these breaks one on purpose.
+
+fn broken_rule(before: State, after: State, user: Str) -> Text {
   var tx = saved_state.fake_tx(user, Moment.epoch())
   saved_state.run_rules(before, after, edit tx)
-  tx.broken_rule is none
+  if tx.broken_rule is some(name) { "{name}" } else { "" }
+}
+
+// Ann's pour 1 has load 1, which is accepted, and load 2, which is rejected. Her pour 2 is closed.
+fn site() -> State {
+  var state = State {}
+  for _ in 0..2 { _ = state.create(pour_of("ann")) }
+  for ticket in ["A", "B"] { _ = state.log("bob", 1, ticket, delivery_of(100)) }
+  _ = state.reject("bob", 2, "Segregated")
+  _ = state.close(2)
+  state
+}
+
+// Returns the rule that is broken if this user makes this change to `site()`, or "".
+fn refusal_of(user: Str, change: fn(edit State)) -> Text {
+  before = site()
+  var after = copy before
+  change(edit after)
+  broken_rule(before, after, user)
+}
+
+fn State.forge_pour(edit self, id: Int, change: fn(edit Pour)) { _ = @pours.update(id, change) }
+
+fn State.forge_entry(edit self, serial: Int, change: fn(edit Entry)) {
+  _ = @entries.update(serial, change)
 }
 
 test "the rules refuse to rewrite or remove a pour" {
-  var before = State {}
-  id = before.create(pour_of("ann"))
-  var after = copy before
-  expect obeys_rules(before, after, "ann")
-  match each(0..4) {
-    0 => after.pours.remove(id)
-    1 => _ = after.pours.update(id, pour => { pour.name = "Wall" })
-    2 => _ = after.pours.update(id, pour => { pour.owner = "cat" })
-    else => _ = after.pours.update(id, pour => { pour.plan.max_age_min = 91 })
-  }
-
-  expect not obeys_rules(before, after, "ann")
+  expect refusal_of("ann", state => match each(0..4) {
+    0 => state.pours.remove(1)
+    1 => state.forge_pour(1, pour => { pour.name = "Wall" })
+    2 => state.forge_pour(1, pour => { pour.owner = "cat" })
+    else => state.forge_pour(1, pour => { pour.plan.max_age_min = 91 })
+  }).contains("a pour keeps")
 }
 
-test "the rules let only its owner create a pour or change its crew" {
-  empty = State {}
-  var created = copy empty
-  id = created.create(pour_of("ann"))
-  expect obeys_rules(empty, created, "ann") and not obeys_rules(empty, created, "bob")
+test "the rules let a closed pour change only its crew" {
+  expect refusal_of("ann", state => { _ = state.set_crew(2, []) }) == ""
+  expect refusal_of("ann", state => state.forge_pour(2, pour => {
+    if each(true, false) { pour.status = :open } else { pour.ordered_l = 1 }
+  })).contains("a closed pour")
+}
 
-  var after = copy created
-  _ = after.set_crew(id, ["bob", "cat"])
-  expect obeys_rules(created, after, "ann") and not obeys_rules(created, after, "bob")
+test "the rules let only its owner create a pour, or set its crew, order or status" {
+  user = each("ann", "bob")
+  broken = refusal_of(user, state => match each(0..4) {
+    0 => _ = state.create(pour_of("ann"))
+    1 => _ = state.set_crew(1, ["bob", "cat"])
+    2 => _ = state.set_order(1, 200)
+    else => {
+      _ = state.reject(user, 1, "Segregated")
+      _ = state.close(1)
+    }
+  })
+
+  expect if user == "ann" { broken == "" } else { broken.contains("only its owner") }
+}
+
+test "the rules refuse to rewrite or remove a load" {
+  expect refusal_of("bob", state => match each(0..6) {
+    0 => state.entries.remove(1)
+    1 => state.forge_entry(1, entry => { entry.ticket = "C" })
+    2 => state.forge_entry(1, entry => { entry.pour_id = 2 })
+    3 => state.forge_entry(1, entry => { entry.logged_by = "ann" })
+    4 => state.forge_entry(1, entry => { entry.load.delivery.slump_mm = 101 })
+    else => state.forge_entry(2, entry => { entry.load.fate = :rejected_by_hand("Late") })
+  }).contains("a load stays")
+}
+
+test "the rules let only an open pour's members touch its loads, in their own names" {
+  for (user, signed) in [("bob", "bob"), ("cat", "cat"), ("bob", "ann")] {
+    broken = refusal_of(user, state => {
+      if each(true, false) {
+        _ = state.log(signed, 1, "C", delivery_of(1))
+      } else {
+        _ = state.reject(signed, 1, "Late")
+      }
+    })
+
+    expect if signed == "bob" { broken == "" } else { broken.contains("members") }
+  }
+
+  expect refusal_of("bob", state => {
+    state.entries.insert(3, Entry { ..state.entry(1), pour_id: 2 })
+  }).contains("members")
+}
+
+test "the rules refuse concrete that is outside the plan" {
+  good = delivery_of(100)
+  bad = each(
+    Delivery { ..good, slump_mm: 74 },
+    Delivery { ..good, slump_mm: 126 },
+    Delivery { ..good, tested_at: batched + 5401 },
+  )
+  expect refusal_of("bob", state => {
+    state.entries.insert(3, Entry {
+      ..state.entry(1),
+      ticket: "C",
+      load: Load { delivery: bad, fate: :accepted },
+    })
+  }).contains("within the plan")
+
+  placement = Placement { placed_l: 100, finished_at: batched + each(2399, 5401) }
+  expect refusal_of("bob", state => {
+    _ = state.settle("bob", 1, Load { delivery: good, fate: :placed(placement) })
+  }).contains("within the plan")
+}
+
+test "the rules refuse a tally that has moved without its loads" {
+  expect refusal_of("bob", state => state.forge_pour(1, pour => match each(0..4) {
+    0 => pour.tally.on_site_l += 1
+    1 => pour.tally.placed_l += 1
+    2 => pour.tally.rejected_l += 1
+    else => pour.tally.returned_l += 1
+  })).contains("tally")
 }

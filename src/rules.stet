@@ -1,0 +1,108 @@
+// What every change to the stored data has to obey. These are tested before each change is saved,
+// and are proved of every route, including any that's added later. They restate SPEC.md rather than
+// call `may`, `gate` or `place`, so that a slip in one of those can't change them too.
+part of state
+
+pub State is saved_state.Stored {
+  fn rules(before: State, after: State, edit tx: saved_state.Tx) {
+    State { pours, entries } = after
+    user = tx.user_id
+
+    pours_stand = pours.all_changes(before.pours, (_, old_pour, new_pour) => {
+      was = old_pour else return true
+      now = new_pour else return false
+      now.name == was.name and now.owner == was.owner and now.plan == was.plan
+    })
+
+    kept_pours_stand = tx.keeps_rule("a pour keeps its id, name, owner and plan", pours_stand)
+    proved require kept_pours_stand
+
+    closed_is_final = pours.all_changes(before.pours, (_, old_pour, new_pour) => {
+      was = old_pour else return true
+      was.status is :open or (new_pour is some(now) and now == Pour { ..was, crew: now.crew })
+    })
+
+    kept_closed_is_final = tx.keeps_rule("a closed pour changes only its crew", closed_is_final)
+    proved require kept_closed_is_final
+
+    by_owner = pours.all_changes(before.pours, (_, old_pour, new_pour) => {
+      now = new_pour else return true
+      now.owner == user
+        or (old_pour is some(was)
+          and now.crew == was.crew
+          and now.ordered_l == was.ordered_l
+          and now.status == was.status)
+    })
+
+    kept_by_owner = tx.keeps_rule("only its owner sets a pour's crew, order or status", by_owner)
+    proved require kept_by_owner
+
+    loads_stand = entries.all_changes(before.entries, (_, old_entry, new_entry) => {
+      was = old_entry else return true
+      now = new_entry else return false
+      was.load.fate is :accepted
+        and now.load.delivery == was.load.delivery
+        and now.pour_id == was.pour_id
+        and now.ticket == was.ticket
+        and now.logged_by == was.logged_by
+    })
+
+    kept_loads_stand = tx.keeps_rule("a load stays as logged, and is settled once", loads_stand)
+    proved require kept_loads_stand
+
+    by_members = entries.all_changes(before.entries, (_, old_entry, new_entry) => {
+      now = new_entry else return true
+      pour = before.pours.get(now.pour_id) else return false
+      pour.status is :open
+        and (pour.owner == user or pour.crew.has(user))
+        and (old_entry is not none or now.logged_by == user)
+        and (now.settled_by is none or now.settled_by == user)
+    })
+
+    kept_by_members =
+      tx.keeps_rule("only an open pour's members touch its loads, in their own names", by_members)
+    proved require kept_by_members
+
+    is_sound = entries.all_changes(before.entries, (_, old_entry, new_entry) => {
+      now = new_entry else return true
+      pour = before.pours.get(now.pour_id) else return false
+      (plan, sent) = (pour.plan, now.load.delivery)
+      deadline = sent.batched_at + plan.max_age_min * 60
+      match now.load.fate {
+        :accepted =>
+          sent.tested_at <= deadline and plan.slump_min_mm <= sent.slump_mm <= plan.slump_max_mm
+        :placed(placement) => old_entry is some(was)
+          and was.load.fate is :accepted
+          and sent.tested_at <= placement.finished_at <= deadline
+        :failed_gate(_) | :rejected_by_hand(_) => true
+      }
+    })
+
+    kept_is_sound = tx.keeps_rule("only concrete within the plan is accepted or placed", is_sound)
+    proved require kept_is_sound
+
+    adds_up = moves_in_step(before, after, load => load.on_site_l(), tally => tally.on_site_l)
+      and moves_in_step(before, after, load => load.placed_l(), tally => tally.placed_l)
+      and moves_in_step(before, after, load => load.rejected_l(), tally => tally.rejected_l)
+      and moves_in_step(before, after, load => load.returned_l(), tally => tally.returned_l)
+    kept_adds_up = tx.keeps_rule("a pour's tally is the sum of its loads", adds_up)
+    proved require kept_adds_up
+  }
+}
+
+// Returns whether one sum in each pour's tally has changed by as much as its loads have.
+inline fn moves_in_step(
+  before: State,
+  after: State,
+  of_load: fn(Load) -> Int,
+  of_tally: fn(Tally) -> Int,
+) -> Bool {
+  after.entries.totals_match(
+    before.entries,
+    key: entry => entry.pour_id,
+    amount: entry => of_load(entry.load),
+    totals: after.pours,
+    totals_before: before.pours,
+    total: pour => of_tally(pour.tally),
+  )
+}
