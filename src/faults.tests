@@ -1,0 +1,131 @@
+// P5 and P6: callers who act at the same time, and a server or a disk that fails.
+import tasks
+import server/scenarios { kill, power_loss, start }
+import ./helpers { client, outcome, placing, slab, tokens, truck }
+import ./main
+
+with scenarios
+
+// Runs a scene in which Ann's pour 1 of 20,000 litres has Bob's load T1 of 8,000 on site.
+fn with_site(scene: fn()) {
+  scenarios.run(main.main, settings: [tokens], () => {
+    _ = client("ann").post("/pours", slab)
+    _ = client("bob").post("/pours/1/loads", truck("T1", 8000))
+    scene()
+  })
+}
+
+// Makes the calls together, in many orders and with no faults, and returns their outcomes.
+fn race(calls: [(Str, Str, Str, Str)]) -> List<Text> {
+  simulate(only: [], () => tasks.map_index(calls.size, i => {
+    (name, method, path, body) = calls[i]
+    outcome(client(name).call(method, path, body))
+  }))
+}
+
+fn total(name: Str) -> Int { client("ann").get("/pours/1").int_at(name) }
+fn load_count() -> Int { client("ann").get("/pours/1/loads").int_at("loads.size") }
+
+test "trucks that arrive together don't overdraw the order" {
+  with_site(() => {
+    outcomes = race([
+      ("ann", "POST", "/pours/1/loads", truck("A", 5000)),
+      ("bob", "POST", "/pours/1/loads", truck("B", 5000)),
+      ("bob", "POST", "/pours/1/loads", truck("C", 5000)),
+    ])
+    expect outcomes.sorted() == ["201", "201", "409 over_order"]
+    expect total("outstanding_l") == 2000 and load_count() == 3
+  })
+}
+
+test "a ticket that two callers log together is stored once" {
+  with_site(() => {
+    outcomes = race([
+      ("ann", "POST", "/pours/1/loads", truck("A", 5000)),
+      ("bob", "POST", "/pours/1/loads", truck("A", 5000)),
+    ])
+    expect outcomes.sorted() == ["200", "201"]
+    expect total("outstanding_l") == 7000 and load_count() == 2
+  })
+}
+
+test "a load that is placed and rejected together is settled once" {
+  with_site(() => {
+    outcomes = race([
+      ("ann", "POST", "/pours/1/loads/T1/reject", `{"note":"Segregated"}`),
+      ("ann", "POST", "/pours/1/loads/T1/place", placing(8000, "09:00:00")),
+      ("bob", "POST", "/pours/1/loads/T1/place", placing(8000, "09:00:00")),
+    ])
+    expect outcomes.sorted() == ["200", "409 already_settled", "409 already_settled"]
+    expect (total("rejected_l"), total("placed_l"))
+      == if outcomes[0] == "200" { (8000, 0) } else { (0, 8000) }
+  })
+}
+
+test "a truck races a cut in the order, and only one wins" {
+  with_site(() => {
+    outcomes = race([
+      ("bob", "POST", "/pours/1/loads", truck("A", 1)),
+      ("ann", "PUT", "/pours/1/order", `{"ordered_l":8000}`),
+    ])
+    expect outcomes == ["201", "409 below_delivered"] or outcomes == ["409 over_order", "200"]
+  })
+}
+
+test "a truck races the close, and only one wins" {
+  with_site(() => {
+    _ = client("bob").post("/pours/1/loads/T1/place", placing(8000, "09:00:00"))
+    outcomes = race([
+      ("bob", "POST", "/pours/1/loads", truck("A", 1)),
+      ("ann", "POST", "/pours/1/close", ""),
+    ])
+    expect outcomes == ["201", "409 loads_on_site"] or outcomes == ["409 pour_closed", "200"]
+  })
+}
+
+test "whatever fails, an answered load is kept, and any other is whole or absent" {
+  with_site(() => {
+    bob = client("bob")
+    reply = simulate(() => bob.post("/pours/1/loads", truck("A", 5000)))
+    power_loss()
+    start([])
+
+    was_kept = load_count() == 2
+    if reply.end is :status(201) { expect was_kept }
+    expect total("on_site_l") == if was_kept { 13_000 } else { 8000 }
+    expect bob.post("/pours/1/loads", truck("A", 5000)).status() == if was_kept { 200 } else { 201 }
+    expect total("on_site_l") == 13_000 and load_count() == 2
+  })
+}
+
+test "whatever fails, an answered placing is kept, and any other is whole or absent" {
+  with_site(() => {
+    bob = client("bob")
+    reply = simulate(() => bob.post("/pours/1/loads/T1/place", placing(7500, "09:00:00")))
+    kill()
+    start([])
+
+    was_kept = bob.get("/pours/1/loads").text_at("loads.0.state") == "placed"
+    if reply.end is :status(200) { expect was_kept }
+    expect (total("on_site_l"), total("placed_l"), total("returned_l"))
+      == if was_kept { (0, 7500, 500) } else { (8000, 0, 0) }
+  })
+}
+
+test "whatever fails, no id is given to two pours" {
+  with_site(() => {
+    owners = ["ann", "cat"]
+    replies = simulate(() => tasks.map_index(2, i => client(owners[i]).post("/pours", slab)))
+    power_loss()
+    start([])
+
+    var ids = Set.of([1, client("ann").post("/pours", slab).int_at("id")])
+    expect ids.size == 2
+    for i, reply in replies {
+      if reply.end is not :status(201) { continue }
+      id = reply.int_at("id")
+      expect not ids.has(id) and client(owners[i]).get("/pours/{id}").body == reply.body
+      ids.add(id)
+    }
+  })
+}
