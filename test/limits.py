@@ -1,0 +1,34 @@
+#!/usr/bin/env python3
+"""Takes one owner and one pour to their limits, with the largest rows, and then kills the service."""
+from support.service import Service, in_parallel, largest_pour, truck
+
+FULL = {"error": "limit_reached"}
+NOTE = "🚚" * 500
+
+with Service() as service:
+    def create(_):
+        return service.expect(201, "owner0", "POST", "/pours", largest_pour())["id"]
+
+    def log_and_reject(number):
+        load = service.expect(201, "hand49", "POST", "/pours/1/loads", truck(number))
+        path = f"/pours/1/loads/{load['ticket']}/reject"
+        service.expect(200, "hand0", "POST", path, {"note": NOTE})
+
+    assert sorted(in_parallel(create, range(10_000))) == list(range(1, 10_001))
+    in_parallel(log_and_reject, range(5000))
+    service.kill()
+    service.start()
+
+    assert service.expect(409, "owner0", "POST", "/pours", largest_pour()) == FULL
+    assert service.expect(201, "owner1", "POST", "/pours", largest_pour())["id"] == 10_001
+    assert service.expect(409, "owner0", "POST", "/pours/1/loads", truck(5000)) == FULL
+
+    page = service.expect(200, "hand7", "GET", "/pours?after=9900")
+    assert [pour["id"] for pour in page["pours"]] == list(range(9901, 10_001))
+    assert page["next"] == 10_000
+
+    loads = service.expect(200, "owner0", "GET", "/pours/1/loads")["loads"]
+    assert len(loads) == 5000 and all(load["note"] == NOTE for load in loads)
+
+    closed = service.expect(200, "owner0", "POST", "/pours/1/close")
+    assert (closed["rejected_l"], closed["cancelled_l"]) == (5_000_000, 15_000_000)
