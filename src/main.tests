@@ -41,6 +41,7 @@ test "the token is checked first, then the path, the method and the body's size"
       expect outcome(ann.get(path)) == "404 not_found"
     }
 
+    expect outcome(ann.call("OPTIONS", "*", "")) == "404 not_found"
     expect outcome(ann.put("/pours", "{full} ")) == "405 method_not_allowed"
     expect outcome(ann.post("/pours", "{full} ")) == "413 too_large"
     expect outcome(ann.post("/pours", full, :text)) == "201"

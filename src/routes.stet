@@ -27,6 +27,9 @@ pub data SpecOrder {}
 pub SpecOrder is http.Order<Text> {
   fn answer(self, edit arrived: http.Arrived<Text>, steps: http.OrderSteps<Text>) -> Response {
     arrived.require_caller()
+
+    // The library would answer `OPTIONS *` with a 204.
+    if arrived.request().path == "*" { fail Refusal.not_found.to_error() }
     route = arrived.require_route()
     arrived.blank_unreadable()  // An id such as %ff names no pour, and that ranks below a 413.
     arrived.run(steps, route)
