@@ -22,6 +22,10 @@ pub data PourIndexes { owner: store.Index<Text>, member: store.Index<Text> }
 
 pub PourIndexes is store.Indexes<Int, Pour> {
   fn add_keys(edit self, _id: Int, pour: Pour) {
+    claim every name: Text {
+      @member.has(name) == ((old @member).has(name) or name == pour.owner or pour.crew.has(name))
+    }
+
     @owner.add(pour.owner)
     @member.add(pour.owner)
     for name in pour.crew { @member.add(name) }
@@ -56,6 +60,9 @@ const page_size = 100
 pub data Page { pours: List<(Int, Pour)>, next: Int? }
 
 pub fn State.page_for(self, caller: Str, after: Int) -> Page {
+  // Nobody is listed a pour that they may not read.
+  claim every row in result.pours { may(caller, row.1, :read) }
+
   // One more than a page shows whether any remain.
   var found =
     @pours.all_with_key(it => it.member, caller).after(after).limit(page_size + 1).to_list()
