@@ -1,146 +1,409 @@
-// Compares the server with a plain model of one pour, which is written from SPEC.md alone and calls
-// none of the server's code. Values are few and small, so that random steps meet at the limits.
+// Compares the server with a plain model, which is written from SPEC.md alone and calls none of the
+// server's code. Values are few and small, so that random steps meet at the limits.
+import json { Json }
 import server/scenarios { Reply, kill, start }
-import ./helpers { changed, client, outcome, placing, slab, tokens, truck }
+import ./helpers { client, tokens }
 import ./main
 
-type Caller = ann | bob | cat
-type Ticket = a | b | c
-type Litres = Int where 1 <= it <= 4
+// ## What a caller can ask
 
-// Loads are batched at 08:00:00, and may be 90 minutes old.
-table TimeOfDay | text: Str  | age: Int {
-  early         | "08:30:00" | 1800
-  last_second   | "09:30:00" | 5400
-  late          | "09:30:01" | 5401
+pub type Caller = ann | bob | cat
+pub type PourId = Int where 1 <= it <= 3
+pub type Litres = Int where 1 <= it <= 4
+pub type Order = Int where 1 <= it <= 12
+
+pub table Mix | max_age_min: Int | slump_min_mm: Int | slump_max_mm: Int {
+  slab        | 90               | 75                | 125
+  wall        | 45               | 100               | 130
 }
 
-data Sent { volume: Litres, tested: TimeOfDay, is_stiff: Bool }
+pub table Slump | mm: Int {
+  stiffest      | 74
+  stiff         | 75
+  middling      | 100
+  wet           | 125
+  wettest       | 126
+}
 
-type Step =
-  | log(Ticket, Sent)
-  | place(Ticket, Litres, TimeOfDay)
+// Each ticket's load is batched at 08:00:00 on its own day.
+pub table Ticket | text: Str | day: Str {
+  first          | "t-1"     | "2025-05-01"
+  second         | "T-1"     | "2000-02-29"
+  third          | "3"       | "2099-12-31"
+}
+
+pub table TimeOfDay | text: Str  | age: Int {
+  early             | "08:30:00" | 1800
+  last_for_wall     | "08:45:00" | 2700
+  late_for_wall     | "08:45:01" | 2701
+  last_for_slab     | "09:30:00" | 5400
+  late_for_slab     | "09:30:01" | 5401
+}
+
+pub type Crew = List<Caller> where it.size <= 2
+
+pub type Action =
+  | show
+  | list_loads
+  | log(Ticket, Litres, tested: TimeOfDay, Slump)
+  | place(Ticket, Litres, finished: TimeOfDay)
   | reject(Ticket)
-  | order(Litres)
-  | crew(has_bob: Bool)
+  | order(Order)
+  | crew(Crew)
   | close
 
-type Steps = List<(Caller, Step)> where it.size <= 24
+pub type Step = create(Mix, Order, Crew) | list(after: PourId?) | on(PourId, Action)
 
-data Truck { ticket: Ticket, sent: Sent, state: Text, placed: Int = 0 }
+fn time(ticket: Ticket, clock: Str) -> Text { "{ticket.day}T{clock}Z" }
+fn note(caller: Caller, ticket: Ticket) -> Text { "\"{ticket.text}\" looked wrong to {caller}" }
+fn names(crew: [Caller]) -> List<Text> { crew.map(member => "{member}") }
 
-data Model {
-  ordered: Int = 8,
-  has_bob: Bool = true,
-  is_closed: Bool = false,
-  trucks: List<Truck> = [],
-}
-
-fn Model.volume(self, state: Str) -> Int {
-  @trucks.filter(load => load.state == state).sum(load => load.sent.volume)
-}
-
-fn Model.delivered(self) -> Int { @trucks.sum(load => load.sent.volume) }
-
-fn Model.answer(edit self, caller: Caller, step: Step) -> Text {
-  if caller is :cat or (caller is :bob and not @has_bob) { return "404 not_found" }
-  if caller is :bob and step is :order(_) | :crew(_) | :close { return "403 forbidden" }
-
+// Returns a step's method, path and body.
+fn request_of(caller: Caller, step: Step) -> (Text, Text, Text) {
   match step {
-    :log(ticket, sent) => {
-      if @trucks.first_where(load => load.ticket == ticket) is some(earlier) {
-        return if earlier.sent == sent { "200" } else { "409 ticket_conflict" }
-      }
+    :create(mix, ordered_l, crew) => (
+      "POST",
+      "/pours",
+      json.object()
+        .put("name", "{caller}'s {mix}")
+        .put("ordered_l", ordered_l)
+        .put("max_age_min", mix.max_age_min)
+        .put("slump_min_mm", mix.slump_min_mm)
+        .put("slump_max_mm", mix.slump_max_mm)
+        .put("crew", names(crew))
+        .finish(),
+    )
+    :list(none) => ("GET", "/pours", "")
+    :list(some(after)) => ("GET", "/pours?after={after}", "")
+    :on(id, :show) => ("GET", "/pours/{id}", "")
+    :on(id, :list_loads) => ("GET", "/pours/{id}/loads", "")
+    :on(id, :log(ticket, volume_l, tested, slump)) => (
+      "POST",
+      "/pours/{id}/loads",
+      json.object()
+        .put("ticket", ticket.text)
+        .put("volume_l", volume_l)
+        .put("batched_at", time(ticket, "08:00:00"))
+        .put("tested_at", time(ticket, tested.text))
+        .put("slump_mm", slump.mm)
+        .finish(),
+    )
+    :on(id, :place(ticket, placed_l, finished)) => (
+      "POST",
+      "/pours/{id}/loads/{ticket.text}/place",
+      json.object()
+        .put("placed_l", placed_l)
+        .put("finished_at", time(ticket, finished.text))
+        .finish(),
+    )
+    :on(id, :reject(ticket)) => (
+      "POST",
+      "/pours/{id}/loads/{ticket.text}/reject",
+      json.object().put("note", note(caller, ticket)).finish(),
+    )
+    :on(id, :order(ordered_l)) =>
+      ("PUT", "/pours/{id}/order", json.object().put("ordered_l", ordered_l).finish())
+    :on(id, :crew(crew)) =>
+      ("PUT", "/pours/{id}/crew", json.object().put("crew", names(crew)).finish())
+    :on(id, :close) => ("POST", "/pours/{id}/close", "")
+  }
+}
 
-      if @is_closed { return "409 pour_closed" }
-      if @delivered() + sent.volume > @ordered { return "409 over_order" }
-      state = if sent.is_stiff or sent.tested.age > 5400 { "rejected" } else { "accepted" }
-      @trucks.push(Truck { ticket, sent, state })
-      return "201"
+pub fn send(caller: Caller, step: Step) -> Reply {
+  (method, path, body) = request_of(caller, step)
+  client(caller.name).call(method, path, body)
+}
+
+// ## The model
+
+// A whole reply. Its body's keys are sorted, since their order is free.
+pub data Answer { status: Int, body: Text }
+
+fn answer_with(status: Int, body: Str) -> Answer {
+  var tree = json.Tree.read_json(body) else panic("a reply isn't JSON")
+  tree.sort()
+  Answer { status, body: tree.json() }
+}
+
+pub fn answer_of(reply: Reply) -> Answer {
+  expect reply.header("content-type") == "application/json"
+  answer_with(reply.status(), reply.body)
+}
+
+fn refusal(status: Int, word: Str) -> Answer {
+  answer_with(status, json.object().put("error", word).finish())
+}
+
+data Load {
+  ticket: Text,
+  volume_l: Int,
+  batched_at: Text,
+  tested_at: Text,
+  slump_mm: Int,
+  logged_by: Text,
+  state: Text = "accepted",
+  reasons: List<Text> = [],
+  placed_l: Int = 0,
+  returned_l: Int = 0,
+  finished_at: Text? = none,
+  note: Text? = none,
+  settled_by: Text? = none,
+}
+
+Load is Json { writes_null = true }
+
+data Pour {
+  id: Int,
+  owner: Caller,
+  crew: Crew,
+  mix: Mix,
+  ordered_l: Int,
+  is_closed: Bool = false,
+  loads: List<Load> = [],
+}
+
+pub type Model { pours: List<Pour> = [] }
+
+fn Pour.is_visible_to(self, caller: Caller) -> Bool { @owner == caller or @crew.has(caller) }
+fn Pour.delivered_l(self) -> Int { @loads.sum(load => load.volume_l) }
+
+fn Pour.volume_l(self, state: Str) -> Int {
+  @loads.filter(load => load.state == state).sum(load => load.volume_l)
+}
+
+fn Pour.record(self) -> Text {
+  remainder = @ordered_l - @delivered_l()
+  json.object()
+    .put("id", @id)
+    .put("name", "{@owner}'s {@mix}")
+    .put("owner", @owner.name)
+    .put("crew", names(@crew))
+    .put("status", if @is_closed { "closed" } else { "open" })
+    .put("max_age_min", @mix.max_age_min)
+    .put("slump_min_mm", @mix.slump_min_mm)
+    .put("slump_max_mm", @mix.slump_max_mm)
+    .put("ordered_l", @ordered_l)
+    .put("outstanding_l", if @is_closed { 0 } else { remainder })
+    .put("on_site_l", @volume_l("accepted"))
+    .put("placed_l", @loads.sum(load => load.placed_l))
+    .put("rejected_l", @volume_l("rejected"))
+    .put("returned_l", @loads.sum(load => load.returned_l))
+    .put("cancelled_l", if @is_closed { remainder } else { 0 })
+    .finish()
+}
+
+fn is_valid_crew(crew: Crew, owner: Caller) -> Bool {
+  not crew.has(owner) and Set.of(crew).size == crew.size
+}
+
+pub fn Model.answer(edit self, caller: Caller, step: Step) -> Answer {
+  match step {
+    :create(mix, ordered_l, crew) => {
+      if not is_valid_crew(crew, caller) { return refusal(400, "invalid_field") }
+      pour = Pour { id: @pours.size + 1, owner: caller, crew, mix, ordered_l }
+      @pours.push(pour)
+      answer_with(201, pour.record())
     }
-    :place(ticket, _, _) | :reject(ticket) => {
-      at = @trucks.find_where(load => load.ticket == ticket) else return "404 not_found"
-      if @is_closed { return "409 pour_closed" }
-      edit found = @trucks[at]
-      if found.state != "accepted" { return "409 already_settled" }
-      if step is :place(_, litres, finished) {
-        if finished.age < found.sent.tested.age { return "409 before_test" }
-        if finished.age > 5400 { return "409 too_old" }
-        if litres > found.sent.volume { return "409 over_volume" }
-        found.state = "placed"
-        found.placed = litres
-      } else {
-        found.state = "rejected"
-      }
+    :list(after) => {
+      listed = @pours.filter(pour => pour.is_visible_to(caller) and pour.id > (after else 0))
+      answer_with(
+        200,
+        `{"next":null,"pours":[` + listed.map(pour => pour.record()).join(",") + "]}",
+      )
     }
-    :order(litres) => {
-      if @is_closed { return "409 pour_closed" }
-      if 2 * litres < @delivered() { return "409 below_delivered" }
-      @ordered = 2 * litres
+    :on(id, action) => {
+      if id > @pours.size { return refusal(404, "not_found") }
+      @pours[id - 1].answer(caller, action)
     }
-    :crew(has_bob) => @has_bob = has_bob
+  }
+}
+
+fn Pour.answer(edit self, caller: Caller, action: Action) -> Answer {
+  if not @is_visible_to(caller) { return refusal(404, "not_found") }
+  if caller != @owner and action is :order(_) | :crew(_) | :close {
+    return refusal(403, "forbidden")
+  }
+
+  match action {
+    :show => {}
+    :list_loads => return answer_with(200, `{"loads":` + json.encode(@loads) + "}")
+    :log(ticket, volume_l, tested, slump) => return @log(caller, ticket, volume_l, tested, slump)
+    :place(ticket, _, _) | :reject(ticket) => return @settle(caller, ticket, action)
+    :order(ordered_l) => {
+      if @is_closed { return refusal(409, "pour_closed") }
+      if ordered_l < @delivered_l() { return refusal(409, "below_delivered") }
+      @ordered_l = ordered_l
+    }
+    :crew(crew) => {
+      if not is_valid_crew(crew, @owner) { return refusal(400, "invalid_field") }
+      @crew = crew
+    }
     :close => {
-      if @is_closed { return "409 pour_closed" }
-      if @trucks.any(load => load.state == "accepted") { return "409 loads_on_site" }
+      if @is_closed { return refusal(409, "pour_closed") }
+      if @loads.any(load => load.state == "accepted") { return refusal(409, "loads_on_site") }
       @is_closed = true
     }
   }
 
-  "200"
+  answer_with(200, @record())
 }
 
-fn send(caller: Caller, step: Step) -> Reply {
-  user = client(caller.name)
-  match step {
-    :log(ticket, sent) => {
-      body = truck(ticket.name, sent.volume).replace("08:40:00", sent.tested.text)
-      user.post("/pours/1/loads", if sent.is_stiff { changed(body, `"slump_mm":74`) } else { body })
+fn Pour.log(
+  edit self,
+  caller: Caller,
+  ticket: Ticket,
+  volume_l: Int,
+  tested: TimeOfDay,
+  slump: Slump,
+) -> Answer {
+  tested_at = time(ticket, tested.text)
+  if @loads.first_where(load => load.ticket == ticket.text) is some(earlier) {
+    if earlier.volume_l != volume_l
+        or earlier.tested_at != tested_at
+        or earlier.slump_mm != slump.mm {
+      return refusal(409, "ticket_conflict")
     }
-    :place(ticket, litres, finished) =>
-      user.post("/pours/1/loads/{ticket}/place", placing(litres, finished.text))
-    :reject(ticket) => user.post("/pours/1/loads/{ticket}/reject", `{"note":"Segregated"}`)
-    :order(litres) => user.put("/pours/1/order", `{"ordered_l":` + "{2 * litres}}")
-    :crew(has_bob) =>
-      user.put("/pours/1/crew", if has_bob { `{"crew":["bob"]}` } else { `{"crew":[]}` })
-    :close => user.post("/pours/1/close", "")
+
+    return answer_with(200, json.encode(earlier))
+  }
+
+  if @is_closed { return refusal(409, "pour_closed") }
+  if @delivered_l() + volume_l > @ordered_l { return refusal(409, "over_order") }
+
+  var load = Load {
+    ticket: ticket.text,
+    volume_l,
+    batched_at: time(ticket, "08:00:00"),
+    tested_at,
+    slump_mm: slump.mm,
+    logged_by: caller.name,
+  }
+
+  if tested.age > @mix.max_age_min * 60 { load.reasons.push("age") }
+  if slump.mm < @mix.slump_min_mm { load.reasons.push("slump_low") }
+  if slump.mm > @mix.slump_max_mm { load.reasons.push("slump_high") }
+  if not load.reasons.is_empty() {
+    load.state = "rejected"
+    load.settled_by = "{caller}"
+  }
+
+  @loads.push(load)
+  answer_with(201, json.encode(load))
+}
+
+fn Pour.settle(edit self, caller: Caller, ticket: Ticket, action: Action) -> Answer {
+  at = @loads.find_where(load => load.ticket == ticket.text) else return refusal(404, "not_found")
+  if @is_closed { return refusal(409, "pour_closed") }
+  edit load = @loads[at]
+  if load.state != "accepted" { return refusal(409, "already_settled") }
+
+  if action is :place(_, placed_l, finished) {
+    finished_at = time(ticket, finished.text)
+    if finished_at < load.tested_at { return refusal(409, "before_test") }
+    if finished.age > @mix.max_age_min * 60 { return refusal(409, "too_old") }
+    if placed_l > load.volume_l { return refusal(409, "over_volume") }
+    load.state = "placed"
+    load.placed_l = placed_l
+    load.returned_l = load.volume_l - placed_l
+    load.finished_at = finished_at
+  } else {
+    load.state = "rejected"
+    load.reasons = ["manual"]
+    load.note = note(caller, ticket)
+  }
+
+  load.settled_by = "{caller}"
+  answer_with(200, json.encode(load))
+}
+
+// ## Comparing the two
+
+// Takes the steps on the server and in the model, and expects the same answers.
+pub fn Model.play(edit self, steps: [(Caller, Step)]) {
+  for (caller, step) in steps {
+    expect (caller, step, answer_of(send(caller, step))) == (caller, step, @answer(caller, step))
   }
 }
 
-fn expect_same_records(model: Model) {
-  pour = client("ann").get("/pours/1")
-  remainder = model.ordered - model.delivered()
-  placed = model.trucks.sum(load => load.placed)
-  expect pour.int_at("outstanding_l") == if model.is_closed { 0 } else { remainder }
-  expect pour.int_at("cancelled_l") == if model.is_closed { remainder } else { 0 }
-  expect pour.int_at("on_site_l") == model.volume("accepted")
-  expect pour.int_at("rejected_l") == model.volume("rejected")
-  expect pour.int_at("placed_l") == placed
-  expect pour.int_at("returned_l") == model.volume("placed") - placed
-
-  listed = client("ann").get("/pours/1/loads")
-  expect listed.int_at("loads.size") == model.trucks.size
-  for at, known in model.trucks {
-    expect listed.text_at("loads.{at}.ticket") == known.ticket.name
-    expect listed.text_at("loads.{at}.state") == known.state
-    expect listed.int_at("loads.{at}.placed_l") == known.placed
+// Between them, these reads show all that is stored.
+pub fn every_read() -> List<(Caller, Step)> {
+  var reads = List<(Caller, Step)>()
+  for caller in Caller.all {
+    reads.push((caller, :list(none)))
+    for id in 1..=3 { reads.push((caller, :on(id, :list_loads))) }
   }
+
+  reads
 }
+
+// Two pours that differ in every field, and have the same ticket on site. Cat can't see Ann's.
+pub const opening: List<(Caller, Step)> = [
+  (:ann, :create(:slab, 8, [:bob])),
+  (:bob, :create(:wall, 9, [:cat, :ann])),
+  (:bob, :on(1, :log(:first, 3, :last_for_wall, :stiff))),
+  (:cat, :on(2, :log(:first, 2, :early, :wettest))),
+]
+
+// Runs a scene on a server that has been through the opening.
+pub fn with_model(scene: fn(edit Model)) {
+  scenarios.run(main.main, settings: [tokens], () => {
+    var model = Model {}
+    model.play(opening)
+    scene(edit model)
+  })
+}
+
+type Steps = List<(Caller, Step)> where it.size <= 40
 
 test "the server agrees with the model" (steps: Steps) with scenarios {
   set_time_limit(120s)
-  scenarios.run(main.main, settings: [tokens], () => {
-    _ = client("ann").post("/pours", changed(slab, `"ordered_l":8`))
-    var model = Model {}
-
-    // One load is always on site at first, so that a short run can settle it.
-    opening: Step = :log(:a, Sent { volume: 3, tested: :early, is_stiff: false })
-    expect outcome(send(:bob, opening)) == model.answer(:bob, opening)
-    for (caller, step) in steps {
-      expect outcome(send(caller, step)) == model.answer(caller, step)
-    }
-
+  with_model(model => {
+    model.play(steps)
     kill()
     start([])
-    expect_same_records(model)
+    model.play(every_read())
+  })
+}
+
+type OpeningId = Int where 1 <= it <= 2
+type Actions = List<(Caller, Action)> where it.size <= 40
+
+// With every step on one pour, a run gets further into that pour's life.
+test "the server agrees with the model on a busy pour" (id: OpeningId, actions: Actions)
+    with scenarios {
+  set_time_limit(120s)
+  with_model(model => {
+    model.play(actions.map(((caller, action)) => (caller, Step.on(id, action))))
+    kill()
+    start([])
+    model.play(every_read())
+  })
+}
+
+// Random steps are often refused, so this makes sure that each change is tried on each pour.
+test "each pour goes from its first load to its close by its own plan" with scenarios {
+  with_model(model => {
+    for (id, owner, hand) in [(1, Caller.ann, Caller.bob), (2, Caller.bob, Caller.ann)] {
+      day: List<(Caller, Action)> = [
+        (hand, :log(:second, 4, :late_for_wall, :wettest)),
+        (owner, :order(12)),
+        (owner, :log(:third, 1, :early, :middling)),
+        (owner, :place(:first, 1, :late_for_wall)),
+        (hand, :place(:first, 2, :last_for_wall)),
+        (hand, :reject(:third)),
+        (hand, :log(:third, 1, :early, :middling)),
+        (owner, :close),
+        (owner, :crew([:cat])),
+      ]
+
+      for (caller, action) in day {
+        model.play([(caller, :on(id, action)), (owner, :on(id, :show))])
+        model.play(every_read())
+      }
+
+      expect model.pours[id - 1].is_closed
+    }
+
+    model.play([(:cat, :list(1)), (:cat, :list(2))])
   })
 }
