@@ -1,0 +1,69 @@
+// Whatever a caller may send is shown as it was sent, over the whole of each range.
+import json
+import ./loads { Note, Placement, Volume, arrive }
+import ./plans { Plan, Slump }
+import ./pours { PourName }
+import ./requests
+import ./times { Time }
+import ./totals { OrderLitres }
+
+fn expect_shown(sent: Str, shown: Str) {
+  (wanted, got) = (json.parse(sent), json.parse(shown))
+  for member in wanted.root().entries() { expect got.at(member.name).tree() == member.value.tree() }
+}
+
+test "a pour is shown as it was sent" (name: PourName, ordered_l: OrderLitres, plan: Plan) {
+  sent = json.object()
+    .put("name", name)
+    .put("ordered_l", ordered_l)
+    .put("max_age_min", plan.max_age_min)
+    .put("slump_min_mm", plan.slump_min_mm)
+    .put("slump_max_mm", plan.slump_max_mm)
+    .finish()
+  expect_shown(sent, json.encode(of_pour(1, requests.new_pour(sent, "ann", []))))
+}
+
+test "a load is shown as it was sent" (
+  plan: Plan,
+  volume_l: Volume,
+  a: Time,
+  b: Time,
+  slump: Slump,
+) {
+  sent = json.object()
+    .put("ticket", "T1")
+    .put("volume_l", volume_l)
+    .put("batched_at", times.format(min(a, b)))
+    .put("tested_at", times.format(max(a, b)))
+    .put("slump_mm", slump)
+    .finish()
+  (ticket, delivery) = requests.new_load(sent)
+  load = arrive(plan, delivery)
+  settled_by: Text? = if load.fate is :accepted { none } else { "ann" }
+  entry = Entry { pour_id: 1, ticket, load, logged_by: "ann", settled_by }
+  expect_shown(sent, json.encode(of_entry(entry)))
+}
+
+fn settled_as(fate: loads.Fate) -> Text {
+  at = 1_746_086_400
+  delivery = loads.Delivery { volume_l: 20_000, batched_at: at, tested_at: at, slump_mm: 100 }
+  load = loads.Load { delivery, fate }
+  json.encode(of_entry(Entry {
+    pour_id: 1,
+    ticket: "T1",
+    load,
+    logged_by: "ann",
+    settled_by: "ann",
+  }))
+}
+
+test "a placing and a note are shown as they were sent" (placement: Placement, note: Note) {
+  placing = json.object()
+    .put("placed_l", placement.placed_l)
+    .put("finished_at", times.format(placement.finished_at))
+    .finish()
+  expect_shown(placing, settled_as(:placed(requests.placement(placing))))
+
+  rejecting = json.object().put("note", note).finish()
+  expect_shown(rejecting, settled_as(:rejected_by_hand(requests.note(rejecting))))
+}
