@@ -59,7 +59,7 @@ fn note(caller: Caller, ticket: Ticket) -> Text { "\"{ticket.text}\" looked wron
 fn names(crew: [Caller]) -> List<Text> { crew.map(member => "{member}") }
 
 // Returns a step's method, path and body.
-fn request_of(caller: Caller, step: Step) -> (Text, Text, Text) {
+pub fn request_of(caller: Caller, step: Step) -> (Text, Text, Text) {
   match step {
     :create(mix, ordered_l, crew) => (
       "POST",
@@ -130,7 +130,7 @@ pub fn answer_of(reply: Reply) -> Answer {
   answer_with(reply.status(), reply.body)
 }
 
-fn refusal(status: Int, word: Str) -> Answer {
+pub fn refusal(status: Int, word: Str) -> Answer {
   answer_with(status, json.object().put("error", word).finish())
 }
 
