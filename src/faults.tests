@@ -3,6 +3,7 @@ import tasks
 import server/scenarios { kill, power_loss, start }
 import ./helpers { client, outcome, placing, slab, tokens, truck }
 import ./main
+import ./model { Answer, Caller, Model, Step, answer_of, every_read, send, with_model }
 
 with scenarios
 
@@ -127,5 +128,76 @@ test "whatever fails, no id is given to two pours" {
       expect not ids.has(id) and client(owners[i]).get("/pours/{id}").body == reply.body
       ids.add(id)
     }
+  })
+}
+
+// ## Every kind of change, against the model
+
+// After the model's opening, this leaves pour 1 with a load on site, and pour 2 ready to close.
+const set_up: List<(Caller, Step)> = [(:cat, :on(2, :place(:first, 1, :early)))]
+
+// Each of these then succeeds, if it's alone.
+const changes: List<(Caller, Step)> = [
+  (:cat, :create(:wall, 5, [:ann])),
+  (:cat, :on(2, :log(:second, 4, :early, :middling))),
+  (:bob, :on(1, :log(:second, 4, :early, :stiffest))),
+  (:bob, :on(1, :place(:first, 2, :last_for_slab))),
+  (:ann, :on(1, :reject(:first))),
+  (:ann, :on(1, :order(3))),
+  (:ann, :on(1, :crew([:cat]))),
+  (:bob, :on(2, :close)),
+]
+
+fn records() -> List<Answer> {
+  every_read().map(((caller, step)) => answer_of(send(caller, step)))
+}
+
+fn records_in(take model: Model) -> List<Answer> {
+  every_read().map(((caller, step)) => model.answer(caller, step))
+}
+
+test "whatever fails, any answered change is kept, and any other is whole or absent" {
+  set_time_limit(120s)
+  (caller, step) = each(changes)
+  with_model(model => {
+    model.play(set_up)
+    var changed = copy model
+    success = changed.answer(caller, step)
+    expect success.status < 300
+
+    reply = simulate(() => send(caller, step))
+    power_loss()
+    start([])
+
+    was_kept = records() == records_in(changed)
+    if reply.end is :status(status) and status < 500 {
+      expect was_kept and answer_of(reply) == success
+    }
+
+    if was_kept { model = changed }
+    expect records() == records_in(model)
+
+    // The caller tries again, and what that leaves is kept too.
+    model.play([(caller, step)])
+    power_loss()
+    start([])
+    expect records() == records_in(model)
+  })
+}
+
+test "any two changes that are made at once act as if made one at a time" {
+  set_time_limit(120s)
+  first = each(0..changes.size)
+  pair = [changes[first], changes[each(first..changes.size)]]
+  with_model(model => {
+    model.play(set_up)
+    answers =
+      simulate(only: [], () => tasks.map_index(2, i => answer_of(send(pair[i].0, pair[i].1))))
+    stored = records()
+    expect [[0, 1], [1, 0]].any(order => {
+      var trial = copy model
+      order.all(i => trial.answer(pair[i].0, pair[i].1) == answers[i])
+        and records_in(trial) == stored
+    })
   })
 }
