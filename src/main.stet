@@ -1,4 +1,8 @@
 // A delivery log for concrete pours. SPEC.md has its routes, and NOTES.md what must always hold.
+
+// No `where` or `require` in this program can fail, so none is left to catch a route's slip.
+must only panic explicitly
+
 import cores
 import settings
 import system

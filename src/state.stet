@@ -133,7 +133,8 @@ pub fn State.close(edit self, id: Int) -> Pour {
   // These totals are final, and the bill is checked against them, so count them afresh.
   closed = Pour { ..pour, status: :closed }
   logged = @entries.all_with_key(it => it.pour, id).values().map(entry => entry.load)
-  if closed.totals() != totals.of_loads(closed.ordered_l, :closed, logged) {
+  if logged.sum(load => load.delivery.volume_l) > closed.ordered_l
+      or closed.totals() != totals.of_loads(closed.ordered_l, :closed, logged) {
     panic("a pour's tally doesn't match its loads")
   }
 
@@ -194,8 +195,14 @@ pub fn State.reject(edit self, caller: Str, serial: Int, note: Note) -> Entry {
 }
 
 fn State.settle(edit self, caller: Str, serial: Int, load: Load) -> Entry {
+  require load.fate is not :accepted
+
   entry = Entry { ..@entry(serial), load, settled_by: caller }
   pour = @pour(entry.pour_id)
+  if load.delivery.volume_l > pour.tally.on_site_l {
+    panic("a pour's tally has its accepted loads")
+  }
+
   @entries.put(serial, entry)
   @pours.put(entry.pour_id, Pour { ..pour, tally: pour.tally.settle(load) })
   entry

@@ -16,6 +16,7 @@ pub data Tally {
 pub fn Tally.delivered_l(self) -> Int { @on_site_l + @placed_l + @rejected_l + @returned_l }
 
 pub fn Tally.plus(self, load: Load) -> Tally {
+  require @delivered_l() + load.delivery.volume_l <= 20_000_000
   claim result.delivered_l() == @delivered_l() + load.delivery.volume_l
 
   Tally {
@@ -28,6 +29,7 @@ pub fn Tally.plus(self, load: Load) -> Tally {
 
 // Moves an accepted load's litres to where they went when it was settled.
 pub fn Tally.settle(self, settled: Load) -> Tally {
+  require settled.delivery.volume_l <= @on_site_l, @delivered_l() <= 20_000_000
   claim result.delivered_l() == @delivered_l()
 
   Tally { ..self, on_site_l: @on_site_l - settled.delivery.volume_l }.plus(settled)
