@@ -4,5 +4,6 @@ stet 55 sha384:26ddffcae810c9e652173bd82c143449b901fbec22662ef3d37be99e9c436ea6b
 limits src/main.stet
   may listen on 127.0.0.1:($PORT or 8080)
   may edit ($DATA or data)
+  nobody may use saved_state.Tx.skip_proof
   // The store would also read a folder named by BACKUP_SENT. SPEC.md allows nothing outside DATA,
   // so that is left out, in spite of the warning.

@@ -87,6 +87,12 @@ pub State is saved_state.Stored {
       and moves_in_step(before, after, load => load.returned_l(), tally => tally.returned_l)
     kept_adds_up = tx.keeps_rule("a pour's tally is the sum of its loads", adds_up)
     proved require kept_adds_up
+
+    if not tx.skips_proof {
+      proved require if before.is_valid() { after.has_unique_tickets() }
+      proved require if before.is_valid() { after.is_within_orders() }
+      proved require if before.is_valid() { after.has_true_tallies() }
+    }
   }
 }
 

@@ -1,0 +1,59 @@
+// What is true of all the stored rows together. A new service starts out this way, and the end of
+// `State.rules` proves that every route keeps it so. It is written from SPEC.md, and calls none of
+// the code that keeps the tallies.
+part of state
+
+pub spec fn State.is_valid(self) -> Bool {
+  @has_unique_tickets() and @is_within_orders() and @has_true_tallies()
+}
+
+pub proof fn new_state_is_valid() { claim State {}.is_valid() }
+
+// R8: no ticket is in a pour twice.
+spec fn State.has_unique_tickets(self) -> Bool {
+  every first: Int, second: Int {
+    if first != second and @entries.row(first) is some(a) and @entries.row(second) is some(b) {
+      a.pour_id != b.pour_id or a.ticket != b.ticket
+    }
+  }
+}
+
+// R7 and R13: a pour's loads never come to more than its order.
+spec fn State.is_within_orders(self) -> Bool {
+  every id: Int {
+    volume_l =
+      @entries.sum(entry => if entry.pour_id == id { entry.load.delivery.volume_l } else { 0 })
+    if @pours.row(id) is some(pour) {
+      volume_l == pour.tally.delivered_l() and volume_l <= pour.ordered_l
+    } else {
+      volume_l == 0
+    }
+  }
+}
+
+// R12: each sum in a pour's tally is that sum over its loads.
+spec fn State.has_true_tallies(self) -> Bool {
+  every id: Int {
+    tally = @pours.row(id)?.tally else Tally {}
+    tally.on_site_l == @entries.sum(entry => share_of(entry, id).on_site_l)
+      and tally.placed_l == @entries.sum(entry => share_of(entry, id).placed_l)
+      and tally.rejected_l == @entries.sum(entry => share_of(entry, id).rejected_l)
+      and tally.returned_l == @entries.sum(entry => share_of(entry, id).returned_l)
+  }
+}
+
+// What one load adds to the totals of the pour `id`.
+spec data Share { on_site_l: Int = 0, placed_l: Int = 0, rejected_l: Int = 0, returned_l: Int = 0 }
+
+spec fn share_of(entry: Entry, id: Int) -> Share {
+  if entry.pour_id != id { return Share {} }
+  volume_l = entry.load.delivery.volume_l
+  match entry.load.fate {
+    :accepted => Share { on_site_l: volume_l }
+    :placed(placement) => Share {
+      placed_l: placement.placed_l,
+      returned_l: volume_l - placement.placed_l,
+    }
+    :failed_gate(_) | :rejected_by_hand(_) => Share { rejected_l: volume_l }
+  }
+}
