@@ -1,10 +1,11 @@
-// The routes. Each makes its checks in the order of the table of failures in SPEC.md.
+// The routes. A handler only passes its inputs to replies.stet, so put any new logic there.
 import settings
 import server/config
 import server/http { Body, Request, Response, SignedIn }
 import server/verbs { Verbs }
 import ./refusals { Refusal }
-import ./requests
+import ./replies
+import ./requests { pour_id }
 import ./state { State, database }
 import ./views
 
@@ -38,61 +39,42 @@ pub SpecOrder is http.Order<Text> {
 
 fn create_pour(caller: SignedIn<Text>, request: Request, body: Body) -> Response {
   change(request, caller, (state, user) => {
-    pour = requests.new_pour(body.bytes, user, caller_names())
-    id = state.create(pour)
-    http.json_of(201, views.of_pour(id, pour))
+    replies.create_pour(edit state, user, body.bytes, caller_names())
   })
 }
 
 fn list_pours(caller: SignedIn<Text>, request: Request) -> views.PageView {
-  look(request, state => views.of_page(state.page_for(caller.id, requests.after(request.target()))))
+  look(request, state => replies.list_pours(state, caller.id, request.target()))
 }
 
 fn show_pour(caller: SignedIn<Text>, request: Request, id: Str) -> views.PourView {
-  look(request, state => {
-    pour_id = requests.pour_id(id)
-    views.of_pour(pour_id, state.pour_for(caller.id, pour_id, :read))
-  })
+  look(request, state => replies.show_pour(state, caller.id, pour_id(id)))
 }
 
 fn set_crew(caller: SignedIn<Text>, request: Request, id: Str, body: Body) -> Response {
   change(request, caller, (state, user) => {
-    pour_id = requests.pour_id(id)
-    pour = state.pour_for(user, pour_id, :change_crew)
-    crew = requests.new_crew(body.bytes, pour.owner, caller_names())
-    http.json_of(200, views.of_pour(pour_id, state.set_crew(pour_id, crew)))
+    replies.set_crew(edit state, user, pour_id(id), body.bytes, caller_names())
   })
 }
 
 fn set_order(caller: SignedIn<Text>, request: Request, id: Str, body: Body) -> Response {
   change(request, caller, (state, user) => {
-    pour_id = requests.pour_id(id)
-    _ = state.pour_for(user, pour_id, :change_order)
-    ordered_l = requests.new_order(body.bytes)
-    http.json_of(200, views.of_pour(pour_id, state.set_order(pour_id, ordered_l)))
+    replies.set_order(edit state, user, pour_id(id), body.bytes)
   })
 }
 
 fn close_pour(caller: SignedIn<Text>, request: Request, id: Str) -> Response {
-  change(request, caller, (state, user) => {
-    pour_id = requests.pour_id(id)
-    _ = state.pour_for(user, pour_id, :close)
-    http.json_of(200, views.of_pour(pour_id, state.close(pour_id)))
-  })
+  change(request, caller, (state, user) => replies.close_pour(edit state, user, pour_id(id)))
 }
 
 fn log_load(caller: SignedIn<Text>, request: Request, id: Str, body: Body) -> Response {
   change(request, caller, (state, user) => {
-    pour_id = requests.pour_id(id)
-    _ = state.pour_for(user, pour_id, :log)
-    (ticket, delivery) = requests.new_load(body.bytes)
-    logged = state.log(user, pour_id, ticket, delivery)
-    http.json_of(if logged.is_repeat { 200 } else { 201 }, views.of_entry(logged.entry))
+    replies.log_load(edit state, user, pour_id(id), body.bytes)
   })
 }
 
 fn list_loads(caller: SignedIn<Text>, request: Request, id: Str) -> views.LogView {
-  look(request, state => views.of_entries(state.entries_for(caller.id, requests.pour_id(id))))
+  look(request, state => replies.list_loads(state, caller.id, pour_id(id)))
 }
 
 fn place_load(
@@ -103,8 +85,7 @@ fn place_load(
   body: Body,
 ) -> Response {
   change(request, caller, (state, user) => {
-    serial = state.serial_for(user, requests.pour_id(id), ticket, :place)
-    http.json_of(200, views.of_entry(state.place(user, serial, requests.placement(body.bytes))))
+    replies.place_load(edit state, user, pour_id(id), ticket, body.bytes)
   })
 }
 
@@ -116,8 +97,7 @@ fn reject_load(
   body: Body,
 ) -> Response {
   change(request, caller, (state, user) => {
-    serial = state.serial_for(user, requests.pour_id(id), ticket, :reject)
-    http.json_of(200, views.of_entry(state.reject(user, serial, requests.note(body.bytes))))
+    replies.reject_load(edit state, user, pour_id(id), ticket, body.bytes)
   })
 }
 

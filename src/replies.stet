@@ -1,0 +1,59 @@
+// Each route's reply, as a function of the stored data and of who is asking. Each makes its checks
+// in the order of the table of failures in SPEC.md.
+import server/http { Response }
+import ./requests
+import ./state { State }
+import ./views
+
+// `callers` is the names in TOKENS.
+pub fn create_pour(edit state: State, user: Str, body: [u8], callers: [Text]) -> Response {
+  pour = requests.new_pour(body, user, callers)
+  id = state.create(pour)
+  http.json_of(201, views.of_pour(id, pour))
+}
+
+pub fn list_pours(state: State, user: Str, target: Str) -> views.PageView {
+  views.of_page(state.page_for(user, requests.after(target)))
+}
+
+pub fn show_pour(state: State, user: Str, id: Int) -> views.PourView {
+  views.of_pour(id, state.pour_for(user, id, :read))
+}
+
+pub fn set_crew(edit state: State, user: Str, id: Int, body: [u8], callers: [Text]) -> Response {
+  pour = state.pour_for(user, id, :change_crew)
+  crew = requests.new_crew(body, pour.owner, callers)
+  http.json_of(200, views.of_pour(id, state.set_crew(id, crew)))
+}
+
+pub fn set_order(edit state: State, user: Str, id: Int, body: [u8]) -> Response {
+  _ = state.pour_for(user, id, :change_order)
+  ordered_l = requests.new_order(body)
+  http.json_of(200, views.of_pour(id, state.set_order(id, ordered_l)))
+}
+
+pub fn close_pour(edit state: State, user: Str, id: Int) -> Response {
+  _ = state.pour_for(user, id, :close)
+  http.json_of(200, views.of_pour(id, state.close(id)))
+}
+
+pub fn log_load(edit state: State, user: Str, id: Int, body: [u8]) -> Response {
+  _ = state.pour_for(user, id, :log)
+  (ticket, delivery) = requests.new_load(body)
+  logged = state.log(user, id, ticket, delivery)
+  http.json_of(if logged.is_repeat { 200 } else { 201 }, views.of_entry(logged.entry))
+}
+
+pub fn list_loads(state: State, user: Str, id: Int) -> views.LogView {
+  views.of_entries(state.entries_for(user, id))
+}
+
+pub fn place_load(edit state: State, user: Str, id: Int, ticket: Str, body: [u8]) -> Response {
+  serial = state.serial_for(user, id, ticket, :place)
+  http.json_of(200, views.of_entry(state.place(user, serial, requests.placement(body))))
+}
+
+pub fn reject_load(edit state: State, user: Str, id: Int, ticket: Str, body: [u8]) -> Response {
+  serial = state.serial_for(user, id, ticket, :reject)
+  http.json_of(200, views.of_entry(state.reject(user, serial, requests.note(body))))
+}
