@@ -1,6 +1,11 @@
 // Each route's reply, as a function of the stored data and of who is asking. Each makes its checks
 // in the order of the table of failures in SPEC.md.
+//
+// The claims on each route of one pour say that a stranger gets `not_found`, and that the crew get
+// `forbidden` from an owner's route, whatever they send and whatever the pour holds. Nobody else is
+// turned away in either way. Give a new route the same claims.
 import server/http { Response }
+import ./refusals { Refusal }
 import ./requests
 import ./state { State }
 import ./views
@@ -17,27 +22,41 @@ pub fn list_pours(state: State, user: Str, target: Str) -> views.PageView {
 }
 
 pub fn show_pour(state: State, user: Str, id: Int) -> views.PourView {
+  claim if state.role_of(user, id) is :stranger { fails Refusal.not_found } else { succeeds }
+
   views.of_pour(id, state.pour_for(user, id, :read))
 }
 
 pub fn set_crew(edit state: State, user: Str, id: Int, body: [u8], callers: [Text]) -> Response {
+  claim (fails Refusal.not_found) == ((old state).role_of(user, id) is :stranger)
+  claim (fails Refusal.forbidden) == ((old state).role_of(user, id) is :crew)
+
   pour = state.pour_for(user, id, :change_crew)
   crew = requests.new_crew(body, pour.owner, callers)
   http.json_of(200, views.of_pour(id, state.set_crew(id, crew)))
 }
 
 pub fn set_order(edit state: State, user: Str, id: Int, body: [u8]) -> Response {
+  claim (fails Refusal.not_found) == ((old state).role_of(user, id) is :stranger)
+  claim (fails Refusal.forbidden) == ((old state).role_of(user, id) is :crew)
+
   _ = state.pour_for(user, id, :change_order)
   ordered_l = requests.new_order(body)
   http.json_of(200, views.of_pour(id, state.set_order(id, ordered_l)))
 }
 
 pub fn close_pour(edit state: State, user: Str, id: Int) -> Response {
+  claim (fails Refusal.not_found) == ((old state).role_of(user, id) is :stranger)
+  claim (fails Refusal.forbidden) == ((old state).role_of(user, id) is :crew)
+
   _ = state.pour_for(user, id, :close)
   http.json_of(200, views.of_pour(id, state.close(id)))
 }
 
 pub fn log_load(edit state: State, user: Str, id: Int, body: [u8]) -> Response {
+  claim (fails Refusal.not_found) == ((old state).role_of(user, id) is :stranger)
+  claim never (fails Refusal.forbidden)
+
   _ = state.pour_for(user, id, :log)
   (ticket, delivery) = requests.new_load(body)
   logged = state.log(user, id, ticket, delivery)
@@ -45,15 +64,25 @@ pub fn log_load(edit state: State, user: Str, id: Int, body: [u8]) -> Response {
 }
 
 pub fn list_loads(state: State, user: Str, id: Int) -> views.LogView {
+  claim if state.role_of(user, id) is :stranger { fails Refusal.not_found } else { succeeds }
+
   views.of_entries(state.entries_for(user, id))
 }
 
 pub fn place_load(edit state: State, user: Str, id: Int, ticket: Str, body: [u8]) -> Response {
+  claim (fails Refusal.not_found)
+    == ((old state).role_of(user, id) is :stranger or not (old state).has_ticket(id, ticket))
+  claim never (fails Refusal.forbidden)
+
   serial = state.serial_for(user, id, ticket, :place)
   http.json_of(200, views.of_entry(state.place(user, serial, requests.placement(body))))
 }
 
 pub fn reject_load(edit state: State, user: Str, id: Int, ticket: Str, body: [u8]) -> Response {
+  claim (fails Refusal.not_found)
+    == ((old state).role_of(user, id) is :stranger or not (old state).has_ticket(id, ticket))
+  claim never (fails Refusal.forbidden)
+
   serial = state.serial_for(user, id, ticket, :reject)
   http.json_of(200, views.of_entry(state.reject(user, serial, requests.note(body))))
 }

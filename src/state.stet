@@ -1,5 +1,5 @@
 // What the service stores, and the changes that can be made to it.
-part rules, validity
+part rules, terms, validity
 
 import server/saved_state
 import server/store

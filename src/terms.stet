@@ -1,0 +1,17 @@
+// The terms in which replies.stet makes its claims. They read the rows themselves, and call nothing
+// that the routes do, so that a slip in `may` can't change them too.
+part of state
+
+// Someone is a stranger to a pour that doesn't exist, too.
+pub type Role = owner | crew | stranger
+
+pub spec fn State.role_of(self, user: Str, id: Int) -> Role {
+  pour = @pours.row(id) else return :stranger
+  if pour.owner == user { :owner } else if pour.crew.has(user) { :crew } else { :stranger }
+}
+
+pub spec fn State.has_ticket(self, id: Int, ticket: Str) -> Bool {
+  any serial: Int {
+    @entries.row(serial) is some(entry) and entry.pour_id == id and entry.ticket == ticket
+  }
+}
