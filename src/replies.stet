@@ -12,6 +12,9 @@ import ./views
 
 // `callers` is the names in TOKENS.
 pub fn create_pour(edit state: State, user: Str, body: [u8], callers: [Text]) -> Response {
+  claim if succeeds { (old state).has_room_for_pour(user) }
+  claim if fails Refusal.limit_reached { not (old state).has_room_for_pour(user) }
+
   pour = requests.new_pour(body, user, callers)
   id = state.create(pour)
   http.json_of(201, views.of_pour(id, pour))
@@ -56,6 +59,13 @@ pub fn close_pour(edit state: State, user: Str, id: Int) -> Response {
 pub fn log_load(edit state: State, user: Str, id: Int, body: [u8]) -> Response {
   claim (fails Refusal.not_found) == ((old state).role_of(user, id) is :stranger)
   claim never (fails Refusal.forbidden)
+
+  // A repeat needs no room.
+  claim if succeeds {
+    (old state).has_room_for_load(id) or identical(state, old state)
+  }
+
+  claim if fails Refusal.limit_reached { not (old state).has_room_for_load(id) }
 
   _ = state.pour_for(user, id, :log)
   (ticket, delivery) = requests.new_load(body)

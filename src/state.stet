@@ -22,6 +22,11 @@ pub data PourIndexes { owner: store.Index<Text>, member: store.Index<Text> }
 
 pub PourIndexes is store.Indexes<Int, Pour> {
   fn add_keys(edit self, _id: Int, pour: Pour) {
+    // Only its owner's limit counts a pour.
+    claim every name: Text {
+      @owner.has(name) == ((old @owner).has(name) or name == pour.owner)
+    }
+
     claim every name: Text {
       @member.has(name) == ((old @member).has(name) or name == pour.owner or pour.crew.has(name))
     }

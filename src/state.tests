@@ -33,6 +33,10 @@ test "pours are limited for each owner and in all" {
   expect state.create(pour_of("cat"), quotas) fails :limit_reached
 }
 
+// The tests here pass small limits, and replies.stet proves that the routes use these.
+expect Quotas {}
+  == Quotas { pours_per_owner: 10_000, pours: 100_000, loads_per_pour: 5000, loads: 2_000_000 }
+
 const batched = 1_746_086_400
 
 fn delivery_of(volume_l: Volume) -> Delivery {

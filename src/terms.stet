@@ -15,3 +15,12 @@ pub spec fn State.has_ticket(self, id: Int, ticket: Str) -> Bool {
     @entries.row(serial) is some(entry) and entry.pour_id == id and entry.ticket == ticket
   }
 }
+
+// The limits of SPEC.md, written out so that they don't come from `Quotas`.
+pub spec fn State.has_room_for_pour(self, owner: Str) -> Bool {
+  @pours.rows_with(it => it.owner, owner).size() < 10_000 and @pours.contents().size() < 100_000
+}
+
+pub spec fn State.has_room_for_load(self, id: Int) -> Bool {
+  @entries.rows_with(it => it.pour, id).size() < 5000 and @entries.contents().size() < 2_000_000
+}
