@@ -68,6 +68,12 @@ pub fn State.page_for(self, caller: Str, after: Int) -> Page {
   // Nobody is listed a pour that they may not read.
   claim every row in result.pours { may(caller, row.1, :read) }
 
+  // R4, as far as the prover can follow it: it doesn't know what `after` does to an index's walk.
+  claim every row in result.pours { @pours.row(row.0) == some(row.1) }
+  claim every i in 1..result.pours.size { result.pours[i - 1].0 < result.pours[i].0 }
+  claim result.pours.size <= 100
+  claim if result.next is some(last) { result.pours.size == 100 and last == result.pours[99].0 }
+
   // One more than a page shows whether any remain.
   var found =
     @pours.all_with_key(it => it.member, caller).after(after).limit(page_size + 1).to_list()
@@ -80,6 +86,13 @@ pub fn State.entries_for(self, caller: Str, id: Int) -> List<Entry> {
   claim succeeds == (@pours.row(id) is some(pour) and may(caller, pour, :read))
   claim if succeeds {
     every entry in result { entry.pour_id == id }
+  }
+
+  // No load is left out of the log.
+  claim if succeeds {
+    every serial: Int {
+      if @entries.row(serial) is some(entry) and entry.pour_id == id { result.has(entry) }
+    }
   }
 
   _ = @pour_for(caller, id, :read)
