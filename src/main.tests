@@ -50,7 +50,7 @@ test "the token is checked first, then the path, the method and the body's size"
 
 test "an idempotency key is ignored" {
   with_server(() => {
-    ann = client("ann").with_header("idempotency-key", "same")
+    ann = client("ann").with_header("idempotency-key", each("same", "", "a b ".repeat(500)))
     expect ann.post("/pours", slab).int_at("id") == 1
     expect ann.post("/pours", slab).int_at("id") == 2
   })
@@ -229,6 +229,38 @@ test "a closed pour changes only its crew" {
 
     _ = ann.post("/pours", slab)
     expect ann.post("/pours/2/close", "").int_at("cancelled_l") == 20_000
+  })
+}
+
+test "a name taken out of TOKENS stays on its records, but can't sign in or join a crew" {
+  with_server(() => {
+    ann = client("ann")
+    _ = ann.post("/pours", slab)
+    _ = client("bob").post("/pours/1/loads", truck("T1", 8000))
+    start([tokens.replace("bob:{token("bob")},", "")])
+
+    expect outcome(client("bob").get("/pours/1")) == "401 unauthorized"
+    expect ann.get("/pours/1").json_at("crew") == `["bob"]`
+    expect ann.get("/pours/1/loads").text_at("loads.0.logged_by") == "bob"
+    expect outcome(ann.put("/pours/1/crew", `{"crew":["bob"]}`)) == "400 invalid_field"
+    expect outcome(ann.post("/pours", slab)) == "400 invalid_field"
+  })
+}
+
+test "`next` leads through the caller's pours, and no further" {
+  with_server(() => {
+    (ann, cat) = (client("ann"), client("cat"))
+    for _ in 0..101 { _ = ann.post("/pours", slab) }
+    _ = cat.post("/pours", slab)
+
+    first = ann.get("/pours")
+    expect first.int_at("pours.size") == 100 and first.int_at("next") == 100
+    expect ann.get("/pours?after=100").int_at("pours.size") == 1
+
+    // Only a pour that she can't see remains after this full page.
+    last = ann.get("/pours?after=1")
+    expect last.int_at("pours.0.id") == 2 and last.int_at("pours.size") == 100
+    expect last.json_at("next") == "null"
   })
 }
 

@@ -21,6 +21,8 @@ fn pry(id: Int) {
   for (method, route, body) in [
     ("GET", "", ""),
     ("GET", "/loads", ""),
+    ("HEAD", "", ""),
+    ("HEAD", "/loads", ""),
     ("POST", "/loads", truck("T1", 8000)),
     ("POST", "/loads", truck("T2", 20_000)),
     ("POST", "/loads/T1/place", placing(8000, "09:00:00")),
