@@ -48,6 +48,24 @@ test "the token is checked first, then the path, the method and the body's size"
   })
 }
 
+test "a write from another site's page is judged by its token" {
+  with_server(() => {
+    origin = "http://localhost:3000"
+    ann = client("ann").with_header("origin", origin).with_header("cookie", "theme=dark")
+    expect outcome(ann.post("/pours", slab, :text)) == "201"
+
+    stranger = anonymous().with_header("origin", origin)
+    expect outcome(stranger.post("/pours", slab, :text)) == "401 unauthorized"
+  })
+}
+
+test "a wrong token is unauthorized, whatever name the service is called by" {
+  with_server(() => {
+    stranger = client("dan").with_header("host", "site-office.example:8090")
+    expect outcome(stranger.get("/pours")) == "401 unauthorized"
+  })
+}
+
 test "an idempotency key is ignored" {
   with_server(() => {
     ann = client("ann").with_header("idempotency-key", each("same", "", "a b ".repeat(500)))
