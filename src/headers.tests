@@ -1,0 +1,84 @@
+// SPEC.md gives no header but Authorization a meaning, so no other may change a reply. These are
+// the ones that browsers and proxies add, and that a server library is apt to act on.
+import server/scenarios { BodyType, TestClient, anonymous }
+import ./helpers { client }
+import ./model { Caller, Step, answer_of, every_read, refusal, request_of, with_model }
+
+with scenarios
+
+table Host  | text: Str {
+  local     | "localhost:8090"
+  address   | "10.0.0.7:8090"
+  name      | "pours.example"
+  with_port | "pours.example:8443"
+}
+
+table Origin | text: Str {
+  own        | "http://127.0.0.1:8090"
+  local      | "http://localhost:3000"
+  other      | "https://supplier.example"
+  hidden     | "null"
+}
+
+table Site | text: Str {
+  own      | "same-origin"
+  sibling  | "same-site"
+  other    | "cross-site"
+}
+
+table Extra   | header: Str                     | text: Str {
+  cookie      | "cookie"                        | "theme=dark"
+  referer     | "referer"                       | "https://supplier.example/trucks"
+  navigation  | "sec-fetch-mode"                | "navigate"
+  preflight   | "access-control-request-method" | "POST"
+  accept      | "accept"                        | "text/html"
+  proxied_for | "x-forwarded-for"               | "203.0.113.9"
+  proxied_as  | "x-forwarded-host"              | "pours.example"
+  override    | "x-http-method-override"        | "DELETE"
+  retry_key   | "idempotency-key"               | "same"
+}
+
+data Headers { host: Host?, origin: Origin?, site: Site?, extras: List<Extra>, body_type: BodyType }
+
+fn Headers.added_to(self, take sender: TestClient) -> TestClient {
+  if @host is some(host) { sender = sender.with_header("host", host.text) }
+  if @origin is some(origin) { sender = sender.with_header("origin", origin.text) }
+  if @site is some(site) { sender = sender.with_header("sec-fetch-site", site.text) }
+  for extra in Set.of(@extras) { sender = sender.with_header(extra.header, extra.text) }
+  sender
+}
+
+// After the model's opening, Ann succeeds with each of these in turn.
+const every_route: List<Step> = [
+  :create(:wall, 5, [:cat]),
+  :list(none),
+  :on(1, :show),
+  :on(1, :log(:second, 4, :early, :middling)),
+  :on(1, :place(:first, 2, :last_for_slab)),
+  :on(1, :reject(:second)),
+  :on(1, :list_loads),
+  :on(1, :order(9)),
+  :on(1, :crew([:cat])),
+  :on(1, :close),
+]
+
+test "on every route, no header but the token's changes the reply" (
+  headers: Headers,
+  caller: Caller,
+) {
+  set_time_limit(120s)
+  with_model(model => {
+    for step in every_route {
+      (method, path, body) = request_of(caller, step)
+      for stranger in [anonymous(), client("dan")] {
+        reply = headers.added_to(stranger).call(method, path, body, headers.body_type)
+        expect answer_of(reply) == refusal(401, "unauthorized")
+      }
+
+      reply = headers.added_to(client(caller.name)).call(method, path, body, headers.body_type)
+      expect answer_of(reply) == model.answer(caller, step)
+    }
+
+    model.play(every_read())
+  })
+}
