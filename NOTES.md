@@ -17,6 +17,8 @@
 6. What the service said it saved is still there after a crash, and no two pours share an id.
 
 ## Other rules
+- Only the token decides who gets in. `Host`, `Origin` and cookies make no difference, so a proxy in
+  front must never add a token itself.
 - An `Idempotency-Key` header is ignored. A load's ticket is what makes logging it safe to retry.
 - A body that begins with a byte-order mark is `bad_json`. `-0` is the integer 0.
 - A name that is taken out of TOKENS stays on its pours and loads, but can't be in a new crew list.
@@ -25,6 +27,5 @@
 - PORT defaults to 8080, and DATA to `data`. The service prints `ready` and its port on standard
   output once it's listening.
 - The server library's own refusals keep their status, and have the same `{"error":"word"}` form.
-  They include 414 for a path over 4,096 bytes, 403 for a write that carries both a cookie and another
-  site's Origin, 503 for overload, and 507 for a full disk or memory. After the word `unsure`, the
-  change may or may not have been saved.
+  They include 414 for a path over 4,096 bytes, 503 for overload, and 507 for a full disk or memory.
+  After the word `unsure`, the change may or may not have been saved.

@@ -9,6 +9,7 @@ import system
 import server/auth
 import server/config
 import server/http
+import server/origins
 import server/saved_state
 import ./refusals
 import ./routes
@@ -20,7 +21,14 @@ fn main() {
   system.private_file_modes()  // so that this machine's other users can't read what it saves
   port = settings.port("PORT") else 8080
   tokens = config.tokens_from_env("TOKENS")
-  http_config = http.Config { max_body: 65_536 }
+
+  // The library's checks of Host and Origin guard what a browser can reach with a cookie, or with
+  // nothing. Here every request needs a bearer token, and SPEC.md has no such refusals.
+  http_config = http.Config {
+    max_body: 65_536,
+    any_host: http.any_host(),
+    cross_site_writes: origins.allow_cross_site_writes(),
+  }
 
   // Check the settings first, since opening the data may upgrade it, and that can't be undone.
   http_config.validate(host)
