@@ -1,6 +1,6 @@
 // These scenes run the real server on a simulated network, disk and clock.
 import json
-import server/scenarios { Reply, anonymous, kill, send_sigterm, start }
+import server/scenarios { Reply, anonymous, kill, send_sigterm, start, start_command, wait }
 import ./helpers { changed, client, outcome, placing, slab, token, tokens, truck }
 
 with scenarios
@@ -262,6 +262,15 @@ test "a name taken out of TOKENS stays on its records, but can't sign in or join
     expect ann.get("/pours/1/loads").text_at("loads.0.logged_by") == "bob"
     expect outcome(ann.put("/pours/1/crew", `{"crew":["bob"]}`)) == "400 invalid_field"
     expect outcome(ann.post("/pours", slab)) == "400 invalid_field"
+  })
+}
+
+test "the service won't start with a token that anyone could guess" {
+  scenarios.run(main, autostart: false, () => {
+    process = start_command("PORT=8090 DATA=data TOKENS=ann:a")
+    wait(1s)
+    expect anonymous().with_header("authorization", "Bearer a").get("/pours").end is not :status(_)
+    expect process.exit_code() == 2
   })
 }
 
