@@ -22,8 +22,9 @@
 - An `Idempotency-Key` header is ignored. A load's ticket is what makes logging it safe to retry.
 - A body that begins with a byte-order mark is `bad_json`. `-0` is the integer 0.
 - A name that is taken out of TOKENS stays on its pours and loads, but can't be in a new crew list.
-- A token in TOKENS that is shorter than 16 characters still works, with a warning in the log. The
-  service won't start if TOKENS is unset or gives a token twice.
+- The service won't start if TOKENS is unset, gives a token twice, or has one that isn't 16 or more
+  ASCII letters, digits and hyphens. A name may have several tokens. It has at most 255 bytes, and no
+  colon, comma or double quote.
 - PORT defaults to 8080, and DATA to `data`. The service prints `ready` and its port on standard
   output once it's listening.
 - The server library's own refusals keep their status, and have the same `{"error":"word"}` form.

@@ -13,6 +13,7 @@ import server/origins
 import server/saved_state
 import ./refusals
 import ./routes
+import ./sign_in
 import ./state { database }
 
 const host = "127.0.0.1"
@@ -20,7 +21,7 @@ const host = "127.0.0.1"
 fn main() {
   system.private_file_modes()  // so that this machine's other users can't read what it saves
   port = settings.port("PORT") else 8080
-  tokens = config.tokens_from_env("TOKENS")
+  tokens = sign_in.read_tokens()
 
   // The library's checks of Host and Origin guard what a browser can reach with a cookie, or with
   // nothing. Here every request needs a bearer token, and SPEC.md has no such refusals.
