@@ -99,6 +99,25 @@ test "whatever fails, an answered load is kept, and any other is whole or absent
   })
 }
 
+// A repeat writes nothing itself, so its 200 has to wait for the first caller's load to be saved.
+test "whatever fails, a load that a repeat or a read has shown is kept" {
+  with_site(() => {
+    calls = [("bob", "POST"), ("ann", "POST"), ("ann", "GET")]
+    replies = simulate(() => tasks.map_index(calls.size, i => {
+      (name, method) = calls[i]
+      client(name).call(method, "/pours/1/loads", truck("A", 5000))
+    }))
+
+    power_loss()
+    start([])
+
+    was_shown = replies.any(reply => reply.end is :status(200 | 201) and reply.contains(`"A"`))
+    was_kept = load_count() == 2
+    if was_shown { expect was_kept }
+    expect total("on_site_l") == if was_kept { 13_000 } else { 8000 }
+  })
+}
+
 test "whatever fails, an answered placing is kept, and any other is whole or absent" {
   with_site(() => {
     bob = client("bob")
