@@ -21,6 +21,10 @@ pub fn create_pour(edit state: State, user: Str, body: [u8], callers: [Text]) ->
 }
 
 pub fn list_pours(state: State, user: Str, target: Str) -> views.PageView {
+  claim if succeeds {
+    every shown in result.pours { state.role_of(user, shown.id) is not :stranger }
+  }
+
   views.of_page(state.page_for(user, requests.after(target)))
 }
 
