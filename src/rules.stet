@@ -81,6 +81,23 @@ pub State is saved_state.Stored {
     kept_is_sound = tx.keeps_rule("only concrete within the plan is accepted or placed", is_sound)
     proved require kept_is_sound
 
+    is_fair = entries.all_changes(before.entries, (_, old_entry, new_entry) => {
+      now = new_entry else return true
+      pour = before.pours.get(now.pour_id) else return false
+      (plan, sent) = (pour.plan, now.load.delivery)
+      match now.load.fate {
+        :failed_gate(reasons) => not reasons.is_empty()
+          and reasons.has(:age) == (sent.tested_at > sent.batched_at + plan.max_age_min * 60)
+          and reasons.has(:slump_low) == (sent.slump_mm < plan.slump_min_mm)
+          and reasons.has(:slump_high) == (sent.slump_mm > plan.slump_max_mm)
+        :rejected_by_hand(_) => old_entry is some(was) and was.load.fate is :accepted
+        :accepted | :placed(_) => true
+      }
+    })
+
+    kept_is_fair = tx.keeps_rule("a load is rejected only for its true reasons", is_fair)
+    proved require kept_is_fair
+
     adds_up = moves_in_step(before, after, load => load.on_site_l(), tally => tally.on_site_l)
       and moves_in_step(before, after, load => load.placed_l(), tally => tally.placed_l)
       and moves_in_step(before, after, load => load.rejected_l(), tally => tally.rejected_l)

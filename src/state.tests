@@ -171,6 +171,21 @@ test "the rules refuse concrete that is outside the plan" {
   }).contains("within the plan")
 }
 
+test "the rules refuse to reject a load for a false reason, or to leave out a true one" {
+  good = delivery_of(100)
+  late_and_wet = Delivery { ..good, tested_at: batched + 5401, slump_mm: 126 }
+  load = each(
+    Load { delivery: good, fate: :failed_gate([]) },
+    Load { delivery: good, fate: :failed_gate([:age]) },
+    Load { delivery: good, fate: :failed_gate([:slump_low]) },
+    Load { delivery: late_and_wet, fate: :failed_gate([:age]) },
+    Load { delivery: late_and_wet, fate: :rejected_by_hand("Late") },
+  )
+  expect refusal_of("bob", state => {
+    state.entries.insert(3, Entry { ..state.entry(2), ticket: "C", load })
+  }).contains("true reasons")
+}
+
 test "the rules refuse a tally that has moved without its loads" {
   expect refusal_of("bob", state => state.forge_pour(1, pour => match each(0..4) {
     0 => pour.tally.on_site_l += 1
