@@ -1,6 +1,18 @@
 # Notes
 
 ## Open questions
+- **Should one caller be able to fill the service?** SPEC.md limits nobody's share of the 2,000,000
+  loads, and nothing is deleted, so one caller with 400 full pours stops all logging for good. Memory
+  may fill first (README.md has the sizes). No quota has been added.
+- **What becomes of the pours of someone who leaves TOKENS?** Nobody can close them or change their
+  crew or order, and whoever is later given that name owns them. The alternative is a way to hand a
+  pour over, which R1 rules out.
+- **May the server library read more variables than PORT, DATA and TOKENS?** SPEC.md's Reach says no.
+  It also reads HOSTS, DATA_THERE, BACKUP_SENT, BACKUP_MAX_LAG and some that begin with STET_. Unset,
+  they do nothing. A bad value can stop the start, and with HOSTS set, another host name gets 421.
+  Hiding them would also hide DATA_THERE=1, which refuses to start on an empty DATA.
+- **Should a path of over 4,096 bytes be 401 or 404?** The table of failures says so, but RFC 9112
+  gives 414 to one that is too long to read. It is 414. No real path needs even 100 bytes.
 - **Should HEAD be refused?** SPEC.md lists no HEAD route, but RFC 9110 asks for one beside each GET.
   HEAD is answered as GET is, without the body.
 - **What is half a surrogate pair, such as a lone `\ud83d`, in a name or a note?** It is JSON, but
@@ -28,5 +40,7 @@
 - PORT defaults to 8080, and DATA to `data`. The service prints `ready` and its port on standard
   output once it's listening.
 - The server library's own refusals keep their status, and have the same `{"error":"word"}` form.
-  They include 414 for a path over 4,096 bytes, 503 for overload, and 507 for a full disk or memory.
-  After the word `unsure`, the change may or may not have been saved.
+  They include 400 for what isn't HTTP, 503 for overload, and 507 for a full disk or memory. After
+  the word `unsure`, the change may or may not have been saved.
+- The service won't start if DATA is damaged. But a file that is cut short after a kill looks like an
+  unfinished write, so it starts with what is left, and only says so in the log.
