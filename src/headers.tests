@@ -1,6 +1,6 @@
 // SPEC.md gives no header but Authorization a meaning, so no other may change a reply. These are
 // the ones that browsers and proxies add, and that a server library is apt to act on.
-import server/scenarios { BodyType, TestClient, anonymous }
+import server/scenarios { TestClient, anonymous }
 import ./helpers { client }
 import ./model { Caller, Step, answer_of, every_read, refusal, request_of, with_model }
 
@@ -26,6 +26,14 @@ table Site | text: Str {
   other    | "cross-site"
 }
 
+table Media | text: Str {
+  json      | "application/json"
+  form      | "application/x-www-form-urlencoded"
+  plain     | "text/plain"
+  bytes     | "application/octet-stream"
+  rpc       | "application/connect+json"
+}
+
 table Extra   | header: Str                     | text: Str {
   cookie      | "cookie"                        | "theme=dark"
   referer     | "referer"                       | "https://supplier.example/trucks"
@@ -38,9 +46,10 @@ table Extra   | header: Str                     | text: Str {
   retry_key   | "idempotency-key"               | "same"
 }
 
-data Headers { host: Host?, origin: Origin?, site: Site?, extras: List<Extra>, body_type: BodyType }
+data Headers { host: Host?, origin: Origin?, site: Site?, extras: List<Extra>, media: Media }
 
 fn Headers.added_to(self, take sender: TestClient) -> TestClient {
+  sender = sender.with_header("content-type", @media.text)
   if @host is some(host) { sender = sender.with_header("host", host.text) }
   if @origin is some(origin) { sender = sender.with_header("origin", origin.text) }
   if @site is some(site) { sender = sender.with_header("sec-fetch-site", site.text) }
@@ -71,11 +80,11 @@ test "on every route, no header but the token's changes the reply" (
     for step in every_route {
       (method, path, body) = request_of(caller, step)
       for stranger in [anonymous(), client("dan")] {
-        reply = headers.added_to(stranger).call(method, path, body, headers.body_type)
+        reply = headers.added_to(stranger).call(method, path, body)
         expect answer_of(reply) == refusal(401, "unauthorized")
       }
 
-      reply = headers.added_to(client(caller.name)).call(method, path, body, headers.body_type)
+      reply = headers.added_to(client(caller.name)).call(method, path, body)
       expect answer_of(reply) == model.answer(caller, step)
     }
 
