@@ -1,6 +1,10 @@
 # Notes
 
 ## Open questions
+- **May another site's page write with a cookie, and without JSON's content type?** With a good token,
+  SPEC.md says yes. The server library takes it for a forged request, and it is `unauthorized`. Sending
+  `Content-Type: application/json`, or no cookie, gets it through. Allowing it takes the module
+  server/origins, which this toolchain leaves out, or opening the routes to every site by CORS.
 - **Should one caller be able to fill the service?** SPEC.md limits nobody's share of the 2,000,000
   loads, and nothing is deleted, so one caller with 400 full pours stops all logging for good. Memory
   may fill first (README.md has the sizes). No quota has been added.
@@ -29,8 +33,7 @@
 6. What the service said it saved is still there after a crash, and no two pours share an id.
 
 ## Other rules
-- Only the token decides who gets in. `Host`, `Origin` and cookies make no difference, so a proxy in
-  front must never add a token itself.
+- `Host` isn't checked, so a proxy in front must never add a token itself.
 - An `Idempotency-Key` header is ignored. A load's ticket is what makes logging it safe to retry.
 - A body that begins with a byte-order mark is `bad_json`. `-0` is the integer 0.
 - A name that is taken out of TOKENS stays on its pours and loads, but can't be in a new crew list.

@@ -6,7 +6,7 @@ limits src/main.stet
   may edit ($DATA or data)
   nobody may use saved_state.Tx.skip_proof
   only src/sign_in may use settings.Secret.expose
-  // Host and Origin aren't checked, which is safe only while no route is open to everyone.
+  // Host isn't checked, which is safe only while no route is open to everyone.
   nobody may use http.Anyone.admit, http.IfSignedIn.admit, http.Visitor.admit
   // The store would also read a folder named by BACKUP_SENT. SPEC.md allows nothing outside DATA,
   // so that is left out, in spite of the warning.

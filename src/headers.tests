@@ -76,6 +76,10 @@ test "on every route, no header but the token's changes the reply" (
   caller: Caller,
 ) {
   set_time_limit(120s)
+
+  // With a good token and a cookie, the library wants JSON's content type (NOTES.md, main.tests).
+  media: Media = if headers.extras.has(:cookie) { :json } else { headers.media }
+  member = Headers { ..headers, media }.added_to(client(caller.name))
   with_model(model => {
     for step in every_route {
       (method, path, body) = request_of(caller, step)
@@ -84,8 +88,7 @@ test "on every route, no header but the token's changes the reply" (
         expect answer_of(reply) == refusal(401, "unauthorized")
       }
 
-      reply = headers.added_to(client(caller.name)).call(method, path, body)
-      expect answer_of(reply) == model.answer(caller, step)
+      expect answer_of(member.call(method, path, body)) == model.answer(caller, step)
     }
 
     model.play(every_read())

@@ -9,7 +9,6 @@ import system
 import server/auth
 import server/config
 import server/http
-import server/origins
 import server/saved_state
 import ./refusals
 import ./routes
@@ -23,13 +22,8 @@ fn main() {
   port = settings.port("PORT") else 8080
   tokens = sign_in.read_tokens()
 
-  // The library's checks of Host and Origin guard what a browser can reach with a cookie, or with
-  // nothing. Here every request needs a bearer token, and SPEC.md has no such refusals.
-  http_config = http.Config {
-    max_body: 65_536,
-    any_host: http.any_host(),
-    cross_site_writes: origins.allow_cross_site_writes(),
-  }
+  // The library's check of Host guards what a browser can reach without a token, which is nothing.
+  http_config = http.Config { max_body: 65_536, any_host: http.any_host() }
 
   // Check the settings first, since opening the data may upgrade it, and that can't be undone.
   http_config.validate(host)

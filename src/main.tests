@@ -48,11 +48,14 @@ test "the token is checked first, then the path, the method and the body's size"
   })
 }
 
-test "a write from another site's page is judged by its token" {
+test "a write from another site's page needs a token, and JSON's content type if it has a cookie" {
   with_server(() => {
     origin = "http://localhost:3000"
     ann = client("ann").with_header("origin", origin).with_header("cookie", "theme=dark")
-    expect outcome(ann.post("/pours", slab, :text)) == "201"
+    expect outcome(ann.post("/pours", slab)) == "201"
+
+    // SPEC.md would allow this too. See the open question in NOTES.md.
+    expect outcome(ann.post("/pours", slab, :text)) == "401 unauthorized"
 
     stranger = anonymous().with_header("origin", origin)
     expect outcome(stranger.post("/pours", slab, :text)) == "401 unauthorized"

@@ -30,7 +30,8 @@ pub fn Refusal.to_error(self) -> error.Error { error.new(@status, code: "{self}"
 // Makes the reply to any failure, whether it's a route's or the server library's.
 pub fn respond(request: http.Request, failure: error.Error) -> http.Response {
   refusal: Refusal = match http.refusal_of(failure) {
-    some(:not_signed_in) => :unauthorized
+    // The library signs nobody in for a write that it takes for another site's.
+    some(:not_signed_in) | some(:cross_site) => :unauthorized
     some(:no_route) | some(:bad_path) | some(:bad_param) => :not_found
     some(:wrong_method) => :method_not_allowed
     some(:too_large) => :too_large
