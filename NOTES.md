@@ -1,26 +1,7 @@
 # Notes
 
 ## Open questions
-- **May another site's page write with a cookie, and without JSON's content type?** With a good token,
-  SPEC.md says yes. The server library takes it for a forged request, and it is `unauthorized`. Sending
-  `Content-Type: application/json`, or no cookie, gets it through. Allowing it takes the module
-  server/origins, which this toolchain leaves out, or opening the routes to every site by CORS.
-- **Should one caller be able to fill the service?** SPEC.md limits nobody's share of the 2,000,000
-  loads, and nothing is deleted, so one caller with 400 full pours stops all logging for good. Memory
-  may fill first (README.md has the sizes). No quota has been added.
-- **What becomes of the pours of someone who leaves TOKENS?** Nobody can close them or change their
-  crew or order, and whoever is later given that name owns them. The alternative is a way to hand a
-  pour over, which R1 rules out.
-- **May the server library read more variables than PORT, DATA and TOKENS?** SPEC.md's Reach says no.
-  It also reads HOSTS, DATA_THERE, BACKUP_SENT, BACKUP_MAX_LAG and some that begin with STET_. Unset,
-  they do nothing. A bad value can stop the start, and with HOSTS set, another host name gets 421.
-  Hiding them would also hide DATA_THERE=1, which refuses to start on an empty DATA.
-- **Should a path of over 4,096 bytes be 401 or 404?** The table of failures says so, but RFC 9112
-  gives 414 to one that is too long to read. It is 414. No real path needs even 100 bytes.
-- **Should HEAD be refused?** SPEC.md lists no HEAD route, but RFC 9110 asks for one beside each GET.
-  HEAD is answered as GET is, without the body.
-- **What is half a surrogate pair, such as a lone `\ud83d`, in a name or a note?** It is JSON, but
-  UTF-8 can't keep it as sent. It is `invalid_field`.
+None.
 
 ## Rules that must always hold
 1. Concrete that is too old, or whose slump is outside the plan, is never accepted or placed.
@@ -47,3 +28,18 @@
   the word `unsure`, the change may or may not have been saved.
 - The service won't start if DATA is damaged. But a file that is cut short after a kill looks like an
   unfinished write, so it starts with what is left, and only says so in the log.
+
+### Decided by the owner
+These were open questions. Where SPEC.md says otherwise, they stand.
+- **Another site's page can't write with a cookie and without JSON's content type.** Even with a good
+  token, that is `unauthorized`. Sending `Content-Type: application/json`, or no cookie, gets it through.
+- **One caller may fill the service.** Nobody's share of the 2,000,000 loads is limited, so one caller
+  with 400 full pours stops all logging for good. Memory may fill first (README.md has the sizes).
+- **The pours of someone who leaves TOKENS aren't handed over.** Nobody can close them or change their
+  crew or order, and whoever is later given that name owns them.
+- **The server library may read more variables than PORT, DATA and TOKENS:** HOSTS, DATA_THERE,
+  BACKUP_SENT, BACKUP_MAX_LAG and some that begin with STET_. Unset, they do nothing. A bad value can
+  stop the start. With HOSTS set, another host name gets 421, and DATA_THERE=1 refuses an empty DATA.
+- **A path of over 4,096 bytes is 414,** and not 401 or 404.
+- **HEAD is answered as GET is,** without the body.
+- **Half a surrogate pair,** such as a lone `\ud83d`, in a name or a note is `invalid_field`.

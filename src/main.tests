@@ -54,7 +54,7 @@ test "a write from another site's page needs a token, and JSON's content type if
     ann = client("ann").with_header("origin", origin).with_header("cookie", "theme=dark")
     expect outcome(ann.post("/pours", slab)) == "201"
 
-    // SPEC.md would allow this too. See the open question in NOTES.md.
+    // SPEC.md would allow this too, but the owner has decided against it (NOTES.md).
     expect outcome(ann.post("/pours", slab, :text)) == "401 unauthorized"
 
     stranger = anonymous().with_header("origin", origin)
