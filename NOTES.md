@@ -1,14 +1,19 @@
 # Notes
 
 ## Open questions
-None.
+- **Should a fourth retest stop an accepted load from being placed?** It is `limit_reached`, and an
+  error changes nothing, so its slump and water aren't recorded even if they would fail. The load can
+  still be placed on its third retest, unless someone rejects it by hand.
 
 ## Rules that must always hold
-1. Concrete that is too old, or whose slump is outside the plan, is never accepted or placed.
+1. Concrete that is too old is never accepted or placed. A load is accepted or placed only if its
+   latest test is within the plan, and all its added water is within the allowance.
 2. Every litre that I ordered is in exactly one of my pour's totals, and they agree with its loads.
-3. No truck takes a pour over its order, and no ticket is counted twice.
-4. The record stands: nothing is deleted, a plan never changes, a settled load is final, and a closed
-   pour changes only its crew.
+3. No truck takes a pour over its order, and no ticket is counted twice. A retested truck and its
+   water count once, even when requests race or are retried after a crash.
+4. The record stands: nothing is deleted, a plan never changes, no test is ever changed or lost, and a
+   closed pour changes only its crew. A settled load is final, except that one which was rejected for
+   slump alone can be retested, and so come back.
 5. Only I and my crew can see my pour or touch its loads, and only I can change its order, change its
    crew or close it.
 6. What the service said it saved is still there after a crash, and no two pours share an id.
