@@ -12,9 +12,9 @@ pub type PourId = Int where 1 <= it <= 3
 pub type Litres = Int where 1 <= it <= 4
 pub type Order = Int where 1 <= it <= 12
 
-pub table Mix | max_age_min: Int | slump_min_mm: Int | slump_max_mm: Int {
-  slab        | 90               | 75                | 125
-  wall        | 45               | 100               | 130
+pub table Mix | max_age_min: Int | slump_min_mm: Int | slump_max_mm: Int | max_water: Int {
+  slab        | 90               | 75                | 125               | 50
+  wall        | 45               | 100               | 130               | 25
 }
 
 pub table Slump | mm: Int {
@@ -70,6 +70,7 @@ pub fn request_of(caller: Caller, step: Step) -> (Text, Text, Text) {
         .put("max_age_min", mix.max_age_min)
         .put("slump_min_mm", mix.slump_min_mm)
         .put("slump_max_mm", mix.slump_max_mm)
+        .put("max_water_l_per_m3", mix.max_water)
         .put("crew", names(crew))
         .finish(),
     )
@@ -182,6 +183,7 @@ fn Pour.record(self) -> Text {
     .put("max_age_min", @mix.max_age_min)
     .put("slump_min_mm", @mix.slump_min_mm)
     .put("slump_max_mm", @mix.slump_max_mm)
+    .put("max_water_l_per_m3", @mix.max_water)
     .put("ordered_l", @ordered_l)
     .put("outstanding_l", if @is_closed { 0 } else { remainder })
     .put("on_site_l", @volume_l("accepted"))

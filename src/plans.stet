@@ -3,9 +3,14 @@ import ./times { Time }
 
 pub type Minutes = Int where 1 <= it <= 600
 pub type Slump = Int where 0 <= it <= 300
+pub type Allowance = Int where 0 <= it <= 50
 
-pub data Plan { max_age_min: Minutes, slump_min_mm: Slump, slump_max_mm: Slump }
-  where slump_min_mm <= slump_max_mm
+pub data Plan {
+  max_age_min: Minutes,
+  slump_min_mm: Slump,
+  slump_max_mm: Slump,
+  max_water_l_per_m3: Allowance = 0,
+} where slump_min_mm <= slump_max_mm
 
 pub fn Plan.is_too_old(self, batched_at: Time, at: Time) -> Bool {
   at - batched_at > @max_age_min * 60

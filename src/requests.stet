@@ -3,7 +3,7 @@
 import json
 import url
 import ./loads { Delivery, Note, Placement, Ticket, Volume }
-import ./plans { Minutes, Plan, Slump }
+import ./plans { Allowance, Minutes, Plan, Slump }
 import ./pours { Crew, Pour, PourName }
 import ./refusals { Refusal }
 import ./times { Time }
@@ -34,12 +34,14 @@ pub fn new_pour(body: [u8], owner: Str, callers: [Text]) -> Pour {
   slump_min_mm = valid(Slump.of(integer(sent.at("slump_min_mm"))))
   slump_max_mm = valid(Slump.of(integer(sent.at("slump_max_mm"))))
   if slump_min_mm > slump_max_mm { fail Refusal.invalid_field }
+  allowance = if sent.root().get("max_water_l_per_m3") is some(given) { integer(given) } else { 0 }
+  max_water_l_per_m3 = valid(Allowance.of(allowance))
 
   Pour {
     name: valid(PourName.of(text(sent.at("name")))),
     owner,
     crew: if sent.root().get("crew") is some(names) { crew(names, owner, callers) } else { [] },
-    plan: Plan { max_age_min, slump_min_mm, slump_max_mm },
+    plan: Plan { max_age_min, slump_min_mm, slump_max_mm, max_water_l_per_m3 },
     ordered_l: valid(OrderLitres.of(integer(sent.at("ordered_l")))),
   }
 }

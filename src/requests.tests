@@ -32,6 +32,11 @@ test "a pour's fields are refused for their type, form or range" {
     `"slump_min_mm":-1`,
     `"slump_min_mm":126`,
     `"slump_max_mm":301`,
+    `"max_water_l_per_m3":-1`,
+    `"max_water_l_per_m3":51`,
+    `"max_water_l_per_m3":1.5`,
+    `"max_water_l_per_m3":"5"`,
+    `"max_water_l_per_m3":null`,
     `"crew":null`,
     `"crew":"bob"`,
     `"crew":[1]`,
@@ -52,6 +57,14 @@ test "the ends of each range are allowed" {
 
   long_name = `"name":"` + `\ud83d\ude9a`.repeat(100) + `"`
   expect read_pour(changed(slab, long_name)).name == "🚚".repeat(100)
+}
+
+test "the water allowance is optional, and is from 0 to 50" {
+  expect read_pour(slab).plan.max_water_l_per_m3 == 0
+  for litres in [0, 50] {
+    sent = changed(slab, "\"max_water_l_per_m3\":{litres}")
+    expect read_pour(sent).plan.max_water_l_per_m3 == litres
+  }
 }
 
 test "a crew is optional, keeps its order, and has at most 50 names" {

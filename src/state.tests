@@ -91,10 +91,11 @@ fn State.forge_entry(edit self, serial: Int, change: fn(edit Entry)) {
 }
 
 test "the rules refuse to rewrite or remove a pour" {
-  expect refusal_of("ann", state => match each(0..4) {
+  expect refusal_of("ann", state => match each(0..5) {
     0 => state.pours.remove(1)
     1 => state.forge_pour(1, pour => { pour.name = "Wall" })
     2 => state.forge_pour(1, pour => { pour.owner = "cat" })
+    3 => state.forge_pour(1, pour => { pour.plan.max_water_l_per_m3 = 50 })
     else => state.forge_pour(1, pour => { pour.plan.max_age_min = 91 })
   }).contains("a pour keeps")
 }

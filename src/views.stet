@@ -16,6 +16,7 @@ pub data PourView is Json {
   max_age_min: Int,
   slump_min_mm: Int,
   slump_max_mm: Int,
+  max_water_l_per_m3: Int,
   ordered_l: Int,
   totals: format.Flat<Totals>,
 }
@@ -30,6 +31,7 @@ pub fn of_pour(id: Int, pour: Pour) -> PourView {
     max_age_min: pour.plan.max_age_min,
     slump_min_mm: pour.plan.slump_min_mm,
     slump_max_mm: pour.plan.slump_max_mm,
+    max_water_l_per_m3: pour.plan.max_water_l_per_m3,
     ordered_l: pour.ordered_l,
     totals: format.Flat(pour.totals()),
   }

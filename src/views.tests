@@ -19,6 +19,7 @@ test "a pour is shown as it was sent" (name: PourName, ordered_l: OrderLitres, p
     .put("max_age_min", plan.max_age_min)
     .put("slump_min_mm", plan.slump_min_mm)
     .put("slump_max_mm", plan.slump_max_mm)
+    .put("max_water_l_per_m3", plan.max_water_l_per_m3)
     .finish()
   expect_shown(sent, json.encode(of_pour(1, requests.new_pour(sent, "ann", []))))
 }
