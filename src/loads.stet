@@ -1,4 +1,4 @@
-// One truckload, from the gate until it's placed or rejected.
+// One truckload, from the gate and any retests until it's placed or rejected.
 import ./plans { Plan, Reason, Slump, gate }
 import ./times { Time }
 
@@ -8,16 +8,27 @@ pub type Ticket = Text
 
 pub type Volume = Int where 1 <= it <= 20_000
 pub type Note = Text where 1 <= it.char_count() <= 500
+pub type Water = Int where 0 <= it <= 1000
 
 // What a caller logs under a ticket.
 pub data Delivery { volume_l: Volume, batched_at: Time, tested_at: Time, slump_mm: Slump }
   where batched_at <= tested_at
 
+// What a caller reports of a retest. The water is what was added since the test before it.
+pub data Sample { tested_at: Time, slump_mm: Slump, water_l: Water }
+
+pub data Retest { sample: Sample, tested_by: Text, reasons: List<Reason> }
+
+const max_retests = 3
+
+// The oldest is first.
+pub type Retests = List<Retest> where it.size <= max_retests
+
 pub data Placement { placed_l: Volume, finished_at: Time }
 
 pub type Fate = accepted | placed(Placement) | failed_gate(List<Reason>) | rejected_by_hand(Note)
 
-pub data Load { delivery: Delivery, fate: Fate }
+pub data Load { delivery: Delivery, fate: Fate, retests: Retests = [] }
   where if fate is :placed(placement) { placement.placed_l <= delivery.volume_l } else { true }
 
 // A load as it stands in a pour's log.
@@ -42,6 +53,26 @@ pub fn Load.rejected_l(self) -> Int {
   if @fate is :failed_gate(_) | :rejected_by_hand(_) { @delivery.volume_l } else { 0 }
 }
 
+// ## Its tests
+
+fn Load.last_tested_at(self) -> Time {
+  claim result == (@retests.last()?.sample.tested_at else @delivery.tested_at)
+
+  if @retests.last() is some(latest) { latest.sample.tested_at } else { @delivery.tested_at }
+}
+
+pub fn Load.has_retest(self, sample: Sample) -> Bool {
+  @retests.any(earlier => earlier.sample == sample)
+}
+
+fn Load.may_be_retested(self) -> Bool {
+  match @fate {
+    :accepted => true
+    :failed_gate(reasons) => reasons == [:slump_low] or reasons == [:slump_high]
+    :placed(_) | :rejected_by_hand(_) => false
+  }
+}
+
 // ## What can happen to it
 
 pub fn arrive(plan: Plan, delivery: Delivery) -> Load {
@@ -51,7 +82,27 @@ pub fn arrive(plan: Plan, delivery: Delivery) -> Load {
       and plan.slump_min_mm <= delivery.slump_mm <= plan.slump_max_mm)
 
   reasons = gate(plan, delivery.batched_at, delivery.tested_at, delivery.slump_mm)
-  Load { delivery, fate: if reasons.is_empty() { :accepted } else { :failed_gate(reasons) } }
+  Load { delivery, fate: fate_for(reasons) }
+}
+
+fn fate_for(take reasons: List<Reason>) -> Fate {
+  if reasons.is_empty() { :accepted } else { :failed_gate(reasons) }
+}
+
+pub type RetestRefusal = already_settled | before_test | limit_reached
+
+// Returns the load with this retest on its record, whether it has passed or failed.
+pub fn retest(plan: Plan, load: Load, sample: Sample, tested_by: Str) -> Load {
+  if not load.may_be_retested() { fail RetestRefusal.already_settled }
+  if sample.tested_at <= load.last_tested_at() { fail RetestRefusal.before_test }
+  if load.retests.size >= max_retests { fail RetestRefusal.limit_reached }
+
+  var reasons = gate(plan, load.delivery.batched_at, sample.tested_at, sample.slump_mm)
+  water_l = load.retests.sum(earlier => earlier.sample.water_l) + sample.water_l
+  if water_l * 1000 > plan.max_water_l_per_m3 * load.delivery.volume_l { reasons.push(:water) }
+
+  retests = load.retests + [Retest { sample, tested_by, reasons }]
+  Load { ..load, fate: fate_for(reasons), retests }
 }
 
 pub type Verdict = allowed | already_settled | before_test | too_old | over_volume | no_volume
@@ -60,7 +111,7 @@ pub fn place(plan: Plan, load: Load, finished_at: Time, placed_l: Int) -> (Verdi
   // P3
   claim (result.0 is :allowed)
     == (load.fate is :accepted
-      and finished_at >= load.delivery.tested_at
+      and finished_at >= (load.retests.last()?.sample.tested_at else load.delivery.tested_at)
       and finished_at - load.delivery.batched_at <= plan.max_age_min * 60
       and 1 <= placed_l <= load.delivery.volume_l)
   claim if result.0 is :allowed {
@@ -74,15 +125,15 @@ pub fn place(plan: Plan, load: Load, finished_at: Time, placed_l: Int) -> (Verdi
     result.1.fate is :placed(kept) and kept.placed_l == placed_l and kept.finished_at == finished_at
   }
 
-  claim result.1.delivery == load.delivery
+  claim result.1.delivery == load.delivery and result.1.retests == load.retests
 
   delivery = load.delivery
   if load.fate is not :accepted { return (:already_settled, load) }
-  if finished_at < delivery.tested_at { return (:before_test, load) }
+  if finished_at < load.last_tested_at() { return (:before_test, load) }
   if plan.is_too_old(delivery.batched_at, finished_at) { return (:too_old, load) }
   if placed_l > delivery.volume_l { return (:over_volume, load) }
   if placed_l < 1 { return (:no_volume, load) }
-  (:allowed, Load { delivery, fate: :placed(Placement { placed_l, finished_at }) })
+  (:allowed, Load { ..load, fate: :placed(Placement { placed_l, finished_at }) })
 }
 
 // Returns none if the load is already settled.
@@ -91,5 +142,5 @@ pub fn reject(load: Load, note: Note) -> Load? {
   claim if result is some(rejected) { rejected.rejected_l() == load.delivery.volume_l }
 
   if load.fate is not :accepted { return none }
-  Load { delivery: load.delivery, fate: :rejected_by_hand(note) }
+  Load { ..load, fate: :rejected_by_hand(note) }
 }

@@ -1,4 +1,5 @@
-const plan = Plan { max_age_min: 90, slump_min_mm: 75, slump_max_mm: 125 }
+// A truck of 8,000 litres may take 80 of water.
+const plan = Plan { max_age_min: 90, slump_min_mm: 75, slump_max_mm: 125, max_water_l_per_m3: 10 }
 const batched = 1_746_086_400
 const tested = batched + 2400
 const limit = batched + 5400
@@ -22,7 +23,7 @@ test "the first reason to refuse a placing is the one that's given" {
   expect place(plan, truck(125), limit, 0).0 == :no_volume
 }
 
-test "a settled load is final" {
+test "a settled load can't be placed or rejected by hand" {
   by_hand = reject(truck(100), "Segregated") else panic("it was accepted")
   expect by_hand.fate == :rejected_by_hand("Segregated")
   expect truck(126).fate == :failed_gate([:slump_high])
@@ -30,4 +31,80 @@ test "a settled load is final" {
     expect place(plan, load, limit, 1) == (:already_settled, load)
     expect reject(load, "Segregated") is none
   }
+}
+
+fn retested(load: Load, tested_at: Time, slump_mm: Slump, water_l: Water) -> Load {
+  retest(plan, load, Sample { tested_at, slump_mm, water_l }, "bob")
+}
+
+test "a retest brings back a load that failed on slump, and leaves its first test alone" {
+  first = truck(each(74, 126))
+  sample = Sample { tested_at: each(tested + 1, limit), slump_mm: each(75, 125), water_l: 80 }
+  expect retest(plan, first, sample, "ann") == Load {
+    delivery: first.delivery,
+    fate: :accepted,
+    retests: [Retest { sample, tested_by: "ann", reasons: [] }],
+  }
+}
+
+test "a load that fails a retest has just that retest's reasons, with water last" {
+  load = truck(each(74, 100, 126))
+  expect retested(load, limit + 1, 100, 0).fate == :failed_gate([:age])
+  expect retested(load, limit, 74, 80).fate == :failed_gate([:slump_low])
+  expect retested(load, limit, 100, 81).fate == :failed_gate([:water])
+  expect retested(load, 4_102_444_799, 126, 1000).fate == :failed_gate([:age, :slump_high, :water])
+}
+
+test "the water of every retest counts, even of one that failed" {
+  twice = retested(retested(truck(60), tested + 1, 70, 30), tested + 2, 80, 30)
+  expect retested(twice, limit, 100, 20).fate == :accepted
+  expect retested(twice, limit, 100, 21).retests.map(it => it.reasons)
+    == [[:slump_low], [], [:water]]
+}
+
+test "the allowance isn't rounded up, and is nothing by default" {
+  small = arrive(plan, Delivery { ..truck(100).delivery, volume_l: 199 })
+  expect retested(small, limit, 100, 1).fate == :accepted
+  expect retested(small, limit, 100, 2).fate == :failed_gate([:water])
+
+  dry = Plan { max_age_min: 90, slump_min_mm: 75, slump_max_mm: 125 }
+  sample = Sample { tested_at: limit, slump_mm: 100, water_l: 0 }
+  expect retest(dry, truck(74), sample, "bob").fate == :accepted
+  expect retest(dry, truck(74), Sample { ..sample, water_l: 1 }, "bob").fate
+    == :failed_gate([:water])
+}
+
+test "a load that is placed, or rejected for anything but slump alone, can't be retested" {
+  late = Delivery { ..truck(100).delivery, tested_at: limit + 1 }
+  for load in [
+    place(plan, truck(100), limit, 1).1,
+    reject(truck(100), "Segregated") else panic("it was accepted"),
+    arrive(plan, late),
+    arrive(plan, Delivery { ..late, slump_mm: 74 }),
+    retested(truck(74), tested + 1, 100, 81),
+    retested(truck(74), tested + 1, 74, 81),
+  ] {
+    expect retested(load, each(tested, limit + 2), 100, 0) fails :already_settled
+  }
+}
+
+test "a retest comes after the latest test, and that outranks the limit of three" {
+  var load = truck(each(74, 100))
+  for minutes in 0..=3 {
+    latest = tested + minutes * 60
+    if minutes > 0 { load = retested(load, latest, load.delivery.slump_mm, 0) }
+    for at in [batched - 1, latest - 1, latest] {
+      expect retested(load, at, 100, 0) fails :before_test
+    }
+  }
+
+  expect retested(load, limit, 100, 0) fails :limit_reached
+}
+
+test "a retested load is placed from its latest test on, and settling it keeps its retests" {
+  load = retested(retested(truck(74), tested + 60, 74, 40), tested + 120, 100, 40)
+  expect place(plan, load, tested + 119, 8000).0 == :before_test
+  (verdict, placed) = place(plan, load, tested + 120, 8000)
+  expect verdict == :allowed and placed.retests == load.retests
+  expect reject(load, "Segregated")?.retests == load.retests
 }

@@ -16,7 +16,8 @@ pub fn Plan.is_too_old(self, batched_at: Time, at: Time) -> Bool {
   at - batched_at > @max_age_min * 60
 }
 
-pub type Reason = age | slump_low | slump_high
+// Only a retest adds water, so `gate` never gives that reason.
+pub type Reason = age | slump_low | slump_high | water
 
 // Returns every reason to reject a load, in the order of R6.
 pub fn gate(plan: Plan, batched_at: Time, tested_at: Time, slump_mm: Slump) -> List<Reason> {
@@ -29,6 +30,7 @@ pub fn gate(plan: Plan, batched_at: Time, tested_at: Time, slump_mm: Slump) -> L
   claim result.has(:age) == (tested_at - batched_at > plan.max_age_min * 60)
   claim result.has(:slump_low) == (slump_mm < plan.slump_min_mm)
   claim result.has(:slump_high) == (slump_mm > plan.slump_max_mm)
+  claim not result.has(:water)
 
   var reasons = List<Reason>()
   if plan.is_too_old(batched_at, tested_at) { reasons.push(:age) }
