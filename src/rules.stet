@@ -1,6 +1,6 @@
 // What every change to the stored data has to obey. These are tested before each change is saved,
 // and are proved of every route, including any that's added later. They restate SPEC.md rather than
-// call `may`, `gate` or `place`, so that a slip in one of those can't change them too.
+// call `may`, `gate`, `retest` or `place`, so that a slip in one of those can't change them too.
 part of state
 
 pub State is saved_state.Stored {
@@ -40,23 +40,39 @@ pub State is saved_state.Stored {
     loads_stand = entries.all_changes(before.entries, (_, old_entry, new_entry) => {
       was = old_entry else return true
       now = new_entry else return false
-      was.load.fate is :accepted
+      is_retested = now.load.retests.size > was.load.retests.size
+      (was.load.fate is :accepted or (is_retested and failed_on_slump_alone(was.load)))
         and now.load.delivery == was.load.delivery
         and now.pour_id == was.pour_id
         and now.ticket == was.ticket
         and now.logged_by == was.logged_by
     })
 
-    kept_loads_stand = tx.keeps_rule("a load stays as logged, and is settled once", loads_stand)
+    kept_loads_stand = tx.keeps_rule(
+      "a load stays as logged, and comes back only from a failed slump test",
+      loads_stand,
+    )
     proved require kept_loads_stand
+
+    tests_stand = entries.all_changes(before.entries, (_, old_entry, new_entry) => {
+      now = new_entry else return true
+      was = old_entry else return now.load.retests.is_empty()
+      now.load.retests == was.load.retests or adds_one_retest(was.load, now.load)
+    })
+
+    kept_tests_stand =
+      tx.keeps_rule("retests are only added, in order, with their verdicts", tests_stand)
+    proved require kept_tests_stand
 
     by_members = entries.all_changes(before.entries, (_, old_entry, new_entry) => {
       now = new_entry else return true
       pour = before.pours.get(now.pour_id) else return false
+      is_retested = old_entry is some(was) and now.load.retests.size > was.load.retests.size
       pour.status is :open
         and (pour.owner == user or pour.crew.has(user))
         and (old_entry is not none or now.logged_by == user)
         and (now.settled_by is none or now.settled_by == user)
+        and (not is_retested or now.load.retests.last()?.tested_by == user)
     })
 
     kept_by_members =
@@ -66,14 +82,15 @@ pub State is saved_state.Stored {
     is_sound = entries.all_changes(before.entries, (_, old_entry, new_entry) => {
       now = new_entry else return true
       pour = before.pours.get(now.pour_id) else return false
-      (plan, sent) = (pour.plan, now.load.delivery)
-      deadline = sent.batched_at + plan.max_age_min * 60
+      (plan, latest) = (pour.plan, latest_test(now.load))
+      deadline = now.load.delivery.batched_at + plan.max_age_min * 60
       match now.load.fate {
-        :accepted =>
-          sent.tested_at <= deadline and plan.slump_min_mm <= sent.slump_mm <= plan.slump_max_mm
+        :accepted => latest.tested_at <= deadline
+          and plan.slump_min_mm <= latest.slump_mm <= plan.slump_max_mm
+          and not is_over_allowance(plan, now.load)
         :placed(placement) => old_entry is some(was)
           and was.load.fate is :accepted
-          and sent.tested_at <= placement.finished_at <= deadline
+          and latest.tested_at <= placement.finished_at <= deadline
         :failed_gate(_) | :rejected_by_hand(_) => true
       }
     })
@@ -84,12 +101,14 @@ pub State is saved_state.Stored {
     is_fair = entries.all_changes(before.entries, (_, old_entry, new_entry) => {
       now = new_entry else return true
       pour = before.pours.get(now.pour_id) else return false
-      (plan, sent) = (pour.plan, now.load.delivery)
+      (plan, latest) = (pour.plan, latest_test(now.load))
+      deadline = now.load.delivery.batched_at + plan.max_age_min * 60
       match now.load.fate {
         :failed_gate(reasons) => not reasons.is_empty()
-          and reasons.has(:age) == (sent.tested_at > sent.batched_at + plan.max_age_min * 60)
-          and reasons.has(:slump_low) == (sent.slump_mm < plan.slump_min_mm)
-          and reasons.has(:slump_high) == (sent.slump_mm > plan.slump_max_mm)
+          and reasons.has(:age) == (latest.tested_at > deadline)
+          and reasons.has(:slump_low) == (latest.slump_mm < plan.slump_min_mm)
+          and reasons.has(:slump_high) == (latest.slump_mm > plan.slump_max_mm)
+          and reasons.has(:water) == is_over_allowance(plan, now.load)
         :rejected_by_hand(_) => old_entry is some(was) and was.load.fate is :accepted
         :accepted | :placed(_) => true
       }
@@ -111,6 +130,32 @@ pub State is saved_state.Stored {
       proved require if before.is_valid() { after.has_true_tallies() }
     }
   }
+}
+
+fn latest_test(load: Load) -> Sample {
+  if load.retests.last() is some(latest) { return latest.sample }
+  Sample { tested_at: load.delivery.tested_at, slump_mm: load.delivery.slump_mm, water_l: 0 }
+}
+
+fn is_over_allowance(plan: Plan, load: Load) -> Bool {
+  water_l = load.retests.sum(it => it.sample.water_l)
+  water_l * 1000 > plan.max_water_l_per_m3 * load.delivery.volume_l
+}
+
+fn failed_on_slump_alone(load: Load) -> Bool {
+  load.fate is :failed_gate([:slump_low | :slump_high])
+}
+
+// Each retest is later than the one before it, so none can be stored twice.
+fn adds_one_retest(was: Load, now: Load) -> Bool {
+  added = now.retests.last() else return false
+  now.retests[..now.retests.size - 1] == was.retests
+    and added.sample.tested_at > latest_test(was).tested_at
+    and match now.fate {
+      :accepted => added.reasons.is_empty()
+      :failed_gate(reasons) => added.reasons == reasons
+      :placed(_) | :rejected_by_hand(_) => false
+    }
 }
 
 // Returns whether one sum in each pour's tally has changed by as much as its loads have.

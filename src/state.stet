@@ -3,7 +3,8 @@ part rules, terms, validity
 
 import server/saved_state
 import server/store
-import ./loads { Delivery, Entry, Load, Note, Placement, Ticket, arrive }
+import ./loads { Delivery, Entry, Load, Note, Placement, Sample, Ticket, arrive }
+import ./plans { Plan }
 import ./pours { Action, Crew, Pour, may }
 import ./refusals { Refusal }
 import ./totals { OrderLitres, Tally }
@@ -191,12 +192,28 @@ pub fn State.log(
   Logged { entry, is_repeat: false }
 }
 
+pub fn State.retest(edit self, caller: Str, serial: Int, sample: Sample) -> Logged {
+  entry = @entry(serial)
+  if entry.load.has_retest(sample) { return Logged { entry, is_repeat: true } }
+
+  pour = @open_pour(entry.pour_id)
+  load = loads.retest(pour.plan, entry.load, sample, caller) catch refusal {
+    match refusal {
+      :already_settled => fail Refusal.already_settled
+      :before_test => fail Refusal.before_test
+      :limit_reached => fail Refusal.limit_reached
+    }
+  }
+
+  Logged { entry: @update_load(caller, serial, load), is_repeat: false }
+}
+
 pub fn State.place(edit self, caller: Str, serial: Int, placement: Placement) -> Entry {
   entry = @entry(serial)
   pour = @open_pour(entry.pour_id)
   (verdict, load) = loads.place(pour.plan, entry.load, placement.finished_at, placement.placed_l)
   match verdict {
-    :allowed => @settle(caller, serial, load)
+    :allowed => @update_load(caller, serial, load)
     :already_settled => fail Refusal.already_settled
     :before_test => fail Refusal.before_test
     :too_old => fail Refusal.too_old
@@ -209,20 +226,19 @@ pub fn State.reject(edit self, caller: Str, serial: Int, note: Note) -> Entry {
   entry = @entry(serial)
   _ = @open_pour(entry.pour_id)
   load = loads.reject(entry.load, note) else fail Refusal.already_settled
-  @settle(caller, serial, load)
+  @update_load(caller, serial, load)
 }
 
-fn State.settle(edit self, caller: Str, serial: Int, load: Load) -> Entry {
-  require load.fate is not :accepted
+// Stores what has become of a load, and moves its litres in its pour's tally to match.
+fn State.update_load(edit self, caller: Str, serial: Int, load: Load) -> Entry {
+  was = @entry(serial)
+  pour = @pour(was.pour_id)
+  others = pour.tally.minus(was.load) else panic("a pour's tally has its loads")
 
-  entry = Entry { ..@entry(serial), load, settled_by: caller }
-  pour = @pour(entry.pour_id)
-  if load.delivery.volume_l > pour.tally.on_site_l {
-    panic("a pour's tally has its accepted loads")
-  }
-
+  settled_by: Text? = if load.fate is :accepted { none } else { caller }
+  entry = Entry { ..was, load, settled_by }
   @entries.put(serial, entry)
-  @pours.put(entry.pour_id, Pour { ..pour, tally: pour.tally.settle(load) })
+  @pours.put(entry.pour_id, Pour { ..pour, tally: others.plus(load) })
   entry
 }
 

@@ -1,5 +1,5 @@
-import ./loads { Volume }
-import ./plans { Plan }
+import ./loads { Retest, Volume }
+import ./plans { Reason, Slump }
 
 fn pour_of(owner: Str) -> Pour {
   plan = Plan { max_age_min: 90, slump_min_mm: 75, slump_max_mm: 125 }
@@ -54,6 +54,46 @@ test "loads are limited for each pour and in all, and that is the last check" {
 
   expect not state.log("ann", wall, "A", delivery_of(1), quotas).is_repeat
   expect state.log("ann", wall, "B", delivery_of(1), quotas) fails :limit_reached
+}
+
+// A retest some minutes after the test of `delivery_of`, with no water.
+fn sample_of(minutes: Int, slump_mm: Slump) -> Sample {
+  Sample { tested_at: batched + 2400 + minutes * 60, slump_mm, water_l: 0 }
+}
+
+test "a retest moves its load's litres, and needs no room in the order or the limits" {
+  var state = State {}
+  id = state.create(pour_of("ann"))
+  _ = state.log("bob", id, "A", Delivery { ..delivery_of(20_000), slump_mm: 60 })
+
+  expect state.retest("ann", 1, sample_of(1, 70)).entry.settled_by == "ann"
+  expect state.pour(id).tally == Tally { rejected_l: 20_000 }
+  expect state.retest("bob", 1, sample_of(2, 100)).entry.settled_by is none
+  expect state.pour(id).tally == Tally { on_site_l: 20_000 }
+  expect state.retest("bob", 1, sample_of(3, 130)).entry.settled_by == "bob"
+  expect state.pour(id).tally == Tally { rejected_l: 20_000 }
+  expect state.entries.size() == 1 and state.close(id).totals().rejected_l == 20_000
+}
+
+test "a repeat of any stored retest changes nothing, and outranks a closed pour" {
+  var state = State {}
+  id = state.create(pour_of("ann"))
+  _ = state.log("bob", id, "A", delivery_of(100))
+  for minutes in 1..=3 { _ = state.retest("bob", 1, sample_of(minutes, 100)) }
+  expect state.retest("bob", 1, sample_of(4, 100)) fails :limit_reached
+  entry = state.reject("bob", 1, "Segregated")
+  pour = state.close(id)
+
+  sample = sample_of(each(1..=3), 100)
+  expect state.retest("ann", 1, sample) == Logged { entry, is_repeat: true }
+  expect state.entry(1) == entry and state.pour(id) == pour
+  for other in [
+    sample_of(0, 100),
+    Sample { ..sample, slump_mm: 99 },
+    Sample { ..sample, water_l: 1 },
+  ] {
+    expect state.retest("bob", 1, other) fails :pour_closed
+  }
 }
 
 // ## The rules
@@ -168,7 +208,7 @@ test "the rules refuse concrete that is outside the plan" {
 
   placement = Placement { placed_l: 100, finished_at: batched + each(2399, 5401) }
   expect refusal_of("bob", state => {
-    _ = state.settle("bob", 1, Load { delivery: good, fate: :placed(placement) })
+    _ = state.update_load("bob", 1, Load { delivery: good, fate: :placed(placement) })
   }).contains("within the plan")
 }
 
@@ -194,4 +234,76 @@ test "the rules refuse a tally that has moved without its loads" {
     2 => pour.tally.rejected_l += 1
     else => pour.tally.returned_l += 1
   })).contains("tally")
+}
+
+// Ann's pour allows no water. Its loads are all retested once: load 1 is accepted, load 2 has
+// failed on slump alone, and load 3 on slump and water.
+fn retested_site() -> State {
+  var state = State {}
+  _ = state.create(pour_of("ann"))
+  for ticket in ["A", "B", "C"] { _ = state.log("bob", 1, ticket, delivery_of(100)) }
+  _ = state.retest("bob", 1, sample_of(1, 100))
+  _ = state.retest("bob", 2, sample_of(1, 74))
+  _ = state.retest("bob", 3, Sample { ..sample_of(1, 74), water_l: 1 })
+  state
+}
+
+// Returns the rule that is broken if Bob makes this change to a load of `retested_site()`, or "".
+fn refusal_of_load(serial: Int, change: fn(edit Load)) -> Text {
+  before = retested_site()
+  var after = copy before, load = copy before.entry(serial).load
+  change(edit load)
+  _ = after.update_load("bob", serial, load)
+  broken_rule(before, after, "bob")
+}
+
+// Adds a retest with this verdict, whatever the gate would say.
+fn Load.forge_retest(edit self, sample: Sample, reasons: List<Reason>, tested_by: Str = "bob") {
+  @retests.push(Retest { sample, tested_by, reasons })
+  @fate = if reasons.is_empty() { :accepted } else { :failed_gate(reasons) }
+}
+
+test "the rules let a load come back only by a retest, and only from a failed slump test" {
+  expect refusal_of_load(each(1, 2), load => load.forge_retest(sample_of(2, 100), [])) == ""
+  expect refusal_of_load(2, load => { load.fate = :accepted }).contains("a load stays")
+  expect refusal_of_load(3, load => load.forge_retest(sample_of(2, 100), [:water]))
+    .contains("a load stays")
+}
+
+test "the rules refuse to change, lose or repeat a retest, or to misreport its verdict" {
+  expect refusal_of_load(1, load => match each(0..6) {
+    0 => load.retests.clear()
+    1 => load.retests[0].sample.slump_mm = 101
+    2 => load.forge_retest(sample_of(1, 100), [])
+    3 => {
+      load.retests[0].tested_by = "ann"
+      load.forge_retest(sample_of(2, 100), [])
+    }
+    4 => {
+      load.forge_retest(sample_of(2, 100), [:age])
+      load.fate = :accepted
+    }
+    else => {
+      load.forge_retest(sample_of(2, 74), [])
+      load.fate = :failed_gate([:slump_low])
+    }
+  }).contains("retests are only added")
+}
+
+test "the rules judge a load by its latest test and all its water, and refuse another's name" {
+  good = sample_of(2, 100)
+  watered = Sample { ..good, water_l: 1 }
+  for bad in [sample_of(2, 74), sample_of(2, 126), sample_of(51, 100), watered] {
+    expect refusal_of_load(1, load => load.forge_retest(bad, [])).contains("within the plan")
+  }
+
+  early = Placement { placed_l: 100, finished_at: sample_of(1, 100).tested_at - 1 }
+  expect refusal_of_load(1, load => { load.fate = :placed(early) }).contains("within the plan")
+
+  expect refusal_of_load(2, load => load.forge_retest(good, [:slump_low])).contains("true reasons")
+  expect refusal_of_load(2, load => load.forge_retest(good, [:water])).contains("true reasons")
+  expect refusal_of_load(2, load => load.forge_retest(Sample { ..watered, slump_mm: 74 }, [
+    :slump_low,
+  ])).contains("true reasons")
+  expect refusal_of_load(2, load => load.forge_retest(good, [], "ann")).contains("own names")
 }

@@ -27,12 +27,18 @@ pub fn Tally.plus(self, load: Load) -> Tally {
   }
 }
 
-// Moves an accepted load's litres to where they went when it was settled.
-pub fn Tally.settle(self, settled: Load) -> Tally {
-  require settled.delivery.volume_l <= @on_site_l, @delivered_l() <= 20_000_000
-  claim result.delivered_l() == @delivered_l()
+// Returns none if the load's litres aren't in the tally.
+pub fn Tally.minus(self, load: Load) -> Tally? {
+  claim if result is some(rest) {
+    rest.delivered_l() == @delivered_l() - load.delivery.volume_l
+  }
 
-  Tally { ..self, on_site_l: @on_site_l - settled.delivery.volume_l }.plus(settled)
+  Tally {
+    on_site_l: try Litres.of(@on_site_l - load.on_site_l()),
+    placed_l: try Litres.of(@placed_l - load.placed_l()),
+    rejected_l: try Litres.of(@rejected_l - load.rejected_l()),
+    returned_l: try Litres.of(@returned_l - load.returned_l()),
+  }
 }
 
 pub data Totals {
