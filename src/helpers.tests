@@ -37,3 +37,11 @@ pub fn truck(ticket: Str, volume_l: Int) -> Text {
 pub fn placing(placed_l: Int, clock: Str) -> Text {
   json.object().put("placed_l", placed_l).put("finished_at", "2025-05-01T{clock}Z").finish()
 }
+
+pub fn retesting(clock: Str, slump_mm: Int, water_l: Int) -> Text {
+  json.object()
+    .put("tested_at", "2025-05-01T{clock}Z")
+    .put("slump_mm", slump_mm)
+    .put("water_l", water_l)
+    .finish()
+}

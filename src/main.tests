@@ -1,7 +1,7 @@
 // These scenes run the real server on a simulated network, disk and clock.
 import json
 import server/scenarios { Reply, anonymous, kill, send_sigterm, start, start_command, wait }
-import ./helpers { changed, client, outcome, placing, slab, token, tokens, truck }
+import ./helpers { changed, client, outcome, placing, retesting, slab, token, tokens, truck }
 
 with scenarios
 
@@ -127,7 +127,7 @@ test "loads go through the gate, use up the order, and are listed as logged" {
     expect accepted.body == changed(
       truck("t9", 8000),
       `"logged_by":"bob","state":"accepted","reasons":[],"placed_l":0,"returned_l":0,`
-        + `"finished_at":null,"note":null,"settled_by":null`,
+        + `"finished_at":null,"note":null,"settled_by":null,"retests":[]`,
     )
 
     too_stiff = changed(truck("T9", 12_001), `"slump_mm":74`)
@@ -181,7 +181,7 @@ test "a refused placing leaves the load accepted, and a placed load is final" {
     expect placed.body == changed(
       truck("T1", 8000),
       `"logged_by":"bob","state":"placed","reasons":[],"placed_l":7500,"returned_l":500,`
-        + `"finished_at":"2025-05-01T09:30:00Z","note":null,"settled_by":"ann"`,
+        + `"finished_at":"2025-05-01T09:30:00Z","note":null,"settled_by":"ann","retests":[]`,
     )
     expect outcome(ann.post(path, placing(7500, "09:30:00"))) == "409 already_settled"
     expect outcome(ann.post("/pours/1/loads/T1/reject", `{"note":"x"}`)) == "409 already_settled"
@@ -201,13 +201,38 @@ test "a load rejected by hand keeps its note, and the names of a crew that has l
     expect rejected.body == changed(
       truck("T1", 8000),
       `"logged_by":"bob","state":"rejected","reasons":["manual"],"placed_l":0,"returned_l":0,`
-        + `"finished_at":null,"note":"Segregated","settled_by":"bob"`,
+        + `"finished_at":null,"note":"Segregated","settled_by":"bob","retests":[]`,
     )
 
     pour = ann.put("/pours/1/crew", `{"crew":[]}`)
     expect pour.int_at("rejected_l") == 8000 and pour.int_at("outstanding_l") == 12_000
     expect ann.post("/pours/1/loads", truck("T1", 8000)).body == rejected.body
     expect outcome(bob.post("/pours/1/loads", truck("T1", 8000))) == "404 not_found"
+  })
+}
+
+test "a retested ticket is still compared with its first test" {
+  with_server(() => {
+    ann = client("ann")
+    _ = ann.post("/pours", slab)
+    stiff = changed(truck("T1", 8000), `"slump_mm":60`)
+    _ = ann.post("/pours/1/loads", stiff)
+    retested = ann.post("/pours/1/loads/T1/retest", retesting("08:50:00", 100, 0))
+    again = ann.post("/pours/1/loads", stiff)
+    expect again.status() == 200 and again.body == retested.body
+
+    as_retested = changed(stiff, `"tested_at":"2025-05-01T08:50:00Z","slump_mm":100`)
+    expect outcome(ann.post("/pours/1/loads", as_retested)) == "409 ticket_conflict"
+  })
+}
+
+test "a retest from before the load was batched is too early, and not invalid" {
+  with_server(() => {
+    ann = client("ann")
+    _ = ann.post("/pours", slab)
+    _ = ann.post("/pours/1/loads", truck("T1", 8000))
+    expect outcome(ann.post("/pours/1/loads/T1/retest", retesting("07:59:59", 100, 0)))
+      == "409 before_test"
   })
 }
 
@@ -352,5 +377,53 @@ test "the owner's examples" {
       `"ticket":"T1","state":"placed","placed_l":7500,"returned_l":500`,
     )
     expect outcome(cat.get("/pours/1")) == "404 not_found"
+  })
+}
+
+test "the owner's example of a retest" {
+  with_server(() => {
+    (ann, bob, path) = (client("ann"), client("bob"), "/pours/2/loads/A1/retest")
+    _ = ann.post("/pours", slab)
+    expect_reply(
+      ann.post("/pours", changed(slab, `"name":"Deck B","ordered_l":8000,"max_water_l_per_m3":10`)),
+      201,
+      `"id":2,"max_water_l_per_m3":10,"outstanding_l":8000`,
+    )
+
+    logged = `"tested_at":"2025-05-02T08:30:00Z","slump_mm":60`
+    stiff = changed(truck("A1", 8000), `"batched_at":"2025-05-02T08:00:00Z",` + logged)
+    expect_reply(
+      bob.post("/pours/2/loads", stiff),
+      201,
+      `"state":"rejected","reasons":["slump_low"],"settled_by":"bob","retests":[]`,
+    )
+
+    first = `{"tested_at":"2025-05-02T08:45:00Z","slump_mm":90,"water_l":80}`
+    passed = changed(first, `"tested_by":"bob","reasons":[]`)
+    expect_reply(
+      bob.post(path, first),
+      201,
+      `"ticket":"A1","state":"accepted","reasons":[],"settled_by":null,`
+        + "{logged},\"retests\":[{passed}]",
+    )
+    expect_reply(
+      ann.get("/pours/2"),
+      200,
+      `"ordered_l":8000,"outstanding_l":0,"on_site_l":8000,"placed_l":0,"rejected_l":0,`
+        + `"returned_l":0,"cancelled_l":0`,
+    )
+
+    early = `{"placed_l":8000,"finished_at":"2025-05-02T08:40:00Z"}`
+    expect outcome(bob.post("/pours/2/loads/A1/place", early)) == "409 before_test"
+
+    second = `{"tested_at":"2025-05-02T09:00:00Z","slump_mm":130,"water_l":1}`
+    failed = changed(second, `"tested_by":"ann","reasons":["slump_high","water"]`)
+    rejected = `"state":"rejected","reasons":["slump_high","water"],"settled_by":"ann",`
+      + "\"logged_by\":\"bob\",\"retests\":[{passed},{failed}]"
+    expect_reply(ann.post(path, second), 201, rejected)
+
+    third = `{"tested_at":"2025-05-02T09:10:00Z","slump_mm":100,"water_l":0}`
+    expect outcome(bob.post(path, third)) == "409 already_settled"
+    expect_reply(ann.post(path, first), 200, rejected)
   })
 }

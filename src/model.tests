@@ -135,6 +135,8 @@ pub fn refusal(status: Int, word: Str) -> Answer {
   answer_with(status, json.object().put("error", word).finish())
 }
 
+data Retest { tested_at: Text, slump_mm: Int, water_l: Int, tested_by: Text, reasons: List<Text> }
+
 data Load {
   ticket: Text,
   volume_l: Int,
@@ -149,6 +151,7 @@ data Load {
   finished_at: Text? = none,
   note: Text? = none,
   settled_by: Text? = none,
+  retests: List<Retest> = [],
 }
 
 Load is Json { writes_null = true }

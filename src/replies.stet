@@ -83,6 +83,16 @@ pub fn list_loads(state: State, user: Str, id: Int) -> views.LogView {
   views.of_entries(state.entries_for(user, id))
 }
 
+pub fn retest_load(edit state: State, user: Str, id: Int, ticket: Str, body: [u8]) -> Response {
+  claim (fails Refusal.not_found)
+    == ((old state).role_of(user, id) is :stranger or not (old state).has_ticket(id, ticket))
+  claim never (fails Refusal.forbidden)
+
+  serial = state.serial_for(user, id, ticket, :retest)
+  logged = state.retest(user, serial, requests.sample(body))
+  http.json_of(if logged.is_repeat { 200 } else { 201 }, views.of_entry(logged.entry))
+}
+
 pub fn place_load(edit state: State, user: Str, id: Int, ticket: Str, body: [u8]) -> Response {
   claim (fails Refusal.not_found)
     == ((old state).role_of(user, id) is :stranger or not (old state).has_ticket(id, ticket))

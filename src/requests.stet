@@ -2,7 +2,7 @@
 // allowed, and a missing field outranks an invalid one wherever they stand.
 import json
 import url
-import ./loads { Delivery, Note, Placement, Ticket, Volume }
+import ./loads { Delivery, Note, Placement, Sample, Ticket, Volume, Water }
 import ./plans { Allowance, Minutes, Plan, Slump }
 import ./pours { Crew, Pour, PourName }
 import ./refusals { Refusal }
@@ -65,6 +65,15 @@ pub fn new_load(body: [u8]) -> (Ticket, Delivery) {
   tested_at = time(sent.at("tested_at"))
   if tested_at < batched_at { fail Refusal.invalid_field }
   (ticket, Delivery { volume_l, batched_at, tested_at, slump_mm })
+}
+
+pub fn sample(body: [u8]) -> Sample {
+  sent = object(body, ["tested_at", "slump_mm", "water_l"])
+  Sample {
+    tested_at: time(sent.at("tested_at")),
+    slump_mm: valid(Slump.of(integer(sent.at("slump_mm")))),
+    water_l: valid(Water.of(integer(sent.at("water_l")))),
+  }
 }
 
 pub fn placement(body: [u8]) -> Placement {

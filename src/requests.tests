@@ -1,4 +1,4 @@
-import ./helpers { changed, placing, slab, truck }
+import ./helpers { changed, placing, retesting, slab, truck }
 
 fn read_pour(body: [u8]) -> Pour { new_pour(body, "ann", ["ann", "bob", "cat"]) }
 
@@ -118,6 +118,20 @@ test "a load may be tested as it's batched, but no earlier" {
   delivery = new_load(sent.replace("08:40:00", "08:00:00")).1
   expect delivery.tested_at == delivery.batched_at
   expect new_load(sent.replace("08:40:00", "07:59:59")) fails :invalid_field
+}
+
+test "a retest's fields are all required, and are checked" {
+  sent = retesting("09:00:00", 300, 1000)
+  for field in ["tested_at", "slump_mm", "water_l"] {
+    expect sample(retesting("09:00", -1, -1).replace(field, "other")) fails :missing_field
+    expect sample(changed(sent, "\"{field}\":null")) fails :invalid_field
+  }
+
+  expect sample(sent) == Sample { tested_at: 1_746_090_000, slump_mm: 300, water_l: 1000 }
+  expect sample(retesting("09:00", 0, 0)) fails :invalid_field
+  expect sample(retesting("09:00:00", each(-1, 301), 0)) fails :invalid_field
+  expect sample(retesting("09:00:00", 0, each(-1, 1001))) fails :invalid_field
+  expect sample(changed(sent, `"water_l":1.0`)) fails :invalid_field
 }
 
 test "a placing and a note are checked" {

@@ -18,6 +18,7 @@ pub fn add_routes(edit router: http.Router<Text>) {
   router.write("POST /pours/:id/close", close_pour)
   router.write("POST /pours/:id/loads", log_load)
   router.read("GET /pours/:id/loads", list_loads)
+  router.write("POST /pours/:id/loads/:ticket/retest", retest_load)
   router.write("POST /pours/:id/loads/:ticket/place", place_load)
   router.write("POST /pours/:id/loads/:ticket/reject", reject_load)
 }
@@ -75,6 +76,18 @@ fn log_load(caller: SignedIn<Text>, request: Request, id: Str, body: Body) -> Re
 
 fn list_loads(caller: SignedIn<Text>, request: Request, id: Str) -> views.LogView {
   look(request, state => replies.list_loads(state, caller.id, pour_id(id)))
+}
+
+fn retest_load(
+  caller: SignedIn<Text>,
+  request: Request,
+  id: Str,
+  ticket: Str,
+  body: Body,
+) -> Response {
+  change(request, caller, (state, user) => {
+    replies.retest_load(edit state, user, pour_id(id), ticket, body.bytes)
+  })
 }
 
 fn place_load(

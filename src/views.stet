@@ -1,7 +1,8 @@
 // The records as callers see them.
 import format
 import json { Json }
-import ./loads { Entry }
+import ./loads { Entry, Retest }
+import ./plans { Reason }
 import ./pours { Pour }
 import ./state { Page }
 import ./times
@@ -44,6 +45,26 @@ pub fn of_page(page: Page) -> PageView {
   PageView { pours: page.pours.map(((id, pour)) => of_pour(id, pour)), next: page.next }
 }
 
+pub data RetestView is Json {
+  tested_at: Text,
+  slump_mm: Int,
+  water_l: Int,
+  tested_by: Text,
+  reasons: List<Text>,
+}
+
+fn of_retest(retest: Retest) -> RetestView {
+  RetestView {
+    tested_at: times.format(retest.sample.tested_at),
+    slump_mm: retest.sample.slump_mm,
+    water_l: retest.sample.water_l,
+    tested_by: retest.tested_by,
+    reasons: words(retest.reasons),
+  }
+}
+
+fn words(reasons: [Reason]) -> List<Text> { reasons.map(reason => "{reason.name}") }
+
 pub type LoadState = accepted | placed | rejected
 
 pub data LoadView {
@@ -60,6 +81,7 @@ pub data LoadView {
   finished_at: Text?,
   note: Text?,
   settled_by: Text?,
+  retests: List<RetestView>,
 }
 
 pub LoadView is Json { writes_null = true }
@@ -80,7 +102,7 @@ pub fn of_entry(entry: Entry) -> LoadView {
     },
     reasons: match load.fate {
       :accepted | :placed(_) => []
-      :failed_gate(reasons) => reasons.map(reason => "{reason.name}")
+      :failed_gate(reasons) => words(reasons)
       :rejected_by_hand(_) => ["manual"]
     },
     placed_l: load.placed_l(),
@@ -92,6 +114,7 @@ pub fn of_entry(entry: Entry) -> LoadView {
     },
     note: if load.fate is :rejected_by_hand(note) { note } else { none },
     settled_by: entry.settled_by,
+    retests: load.retests.map(of_retest),
   }
 }
 

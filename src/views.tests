@@ -1,6 +1,6 @@
 // Whatever a caller may send is shown as it was sent, over the whole of each range.
 import json
-import ./loads { Note, Placement, Volume, arrive }
+import ./loads { Note, Placement, Sample, Volume, arrive }
 import ./plans { Plan, Slump }
 import ./pours { PourName }
 import ./requests
@@ -67,4 +67,14 @@ test "a placing and a note are shown as they were sent" (placement: Placement, n
 
   rejecting = json.object().put("note", note).finish()
   expect_shown(rejecting, settled_as(:rejected_by_hand(requests.note(rejecting))))
+}
+
+test "a retest is shown as it was sent" (sample: Sample) {
+  sent = json.object()
+    .put("tested_at", times.format(sample.tested_at))
+    .put("slump_mm", sample.slump_mm)
+    .put("water_l", sample.water_l)
+    .finish()
+  retest = Retest { sample: requests.sample(sent), tested_by: "ann", reasons: [] }
+  expect_shown(sent, json.encode(of_retest(retest)))
 }
