@@ -9,8 +9,12 @@ import ./main
 
 pub type Caller = ann | bob | cat
 pub type PourId = Int where 1 <= it <= 3
-pub type Litres = Int where 1 <= it <= 4
-pub type Order = Int where 1 <= it <= 12
+
+// The large values are for steps that are written out. A load of 40 litres is allowed 2 of water in
+// a slab and 1 in a wall, and the small ones are allowed none.
+pub type Litres = Int where 1 <= it <= 4 or it == 40
+pub type Order = Int where 1 <= it <= 12 or it == 120
+pub type Water = Int where 0 <= it <= 2
 
 pub table Mix | max_age_min: Int | slump_min_mm: Int | slump_max_mm: Int | max_water: Int {
   slab        | 90               | 75                | 125               | 50
@@ -46,6 +50,7 @@ pub type Action =
   | show
   | list_loads
   | log(Ticket, Litres, tested: TimeOfDay, Slump)
+  | retest(Ticket, tested: TimeOfDay, Slump, Water)
   | place(Ticket, Litres, finished: TimeOfDay)
   | reject(Ticket)
   | order(Order)
@@ -87,6 +92,15 @@ pub fn request_of(caller: Caller, step: Step) -> (Text, Text, Text) {
         .put("batched_at", time(ticket, "08:00:00"))
         .put("tested_at", time(ticket, tested.text))
         .put("slump_mm", slump.mm)
+        .finish(),
+    )
+    :on(id, :retest(ticket, tested, slump, water_l)) => (
+      "POST",
+      "/pours/{id}/loads/{ticket.text}/retest",
+      json.object()
+        .put("tested_at", time(ticket, tested.text))
+        .put("slump_mm", slump.mm)
+        .put("water_l", water_l)
         .finish(),
     )
     :on(id, :place(ticket, placed_l, finished)) => (
@@ -155,6 +169,8 @@ data Load {
 }
 
 Load is Json { writes_null = true }
+
+fn Load.latest_test(self) -> Text { @retests.last()?.tested_at else @tested_at }
 
 data Pour {
   id: Int,
@@ -233,6 +249,8 @@ fn Pour.answer(edit self, caller: Caller, action: Action) -> Answer {
     :show => {}
     :list_loads => return answer_with(200, `{"loads":` + json.encode(@loads) + "}")
     :log(ticket, volume_l, tested, slump) => return @log(caller, ticket, volume_l, tested, slump)
+    :retest(ticket, tested, slump, water_l) =>
+      return @retest(caller, ticket, tested, slump, water_l)
     :place(ticket, _, _) | :reject(ticket) => return @settle(caller, ticket, action)
     :order(ordered_l) => {
       if @is_closed { return refusal(409, "pour_closed") }
@@ -251,6 +269,14 @@ fn Pour.answer(edit self, caller: Caller, action: Action) -> Answer {
   }
 
   answer_with(200, @record())
+}
+
+fn Mix.reasons(self, tested: TimeOfDay, slump: Slump) -> List<Text> {
+  var reasons = List<Text>()
+  if tested.age > @max_age_min * 60 { reasons.push("age") }
+  if slump.mm < @slump_min_mm { reasons.push("slump_low") }
+  if slump.mm > @slump_max_mm { reasons.push("slump_high") }
+  reasons
 }
 
 fn Pour.log(
@@ -284,15 +310,56 @@ fn Pour.log(
     logged_by: caller.name,
   }
 
-  if tested.age > @mix.max_age_min * 60 { load.reasons.push("age") }
-  if slump.mm < @mix.slump_min_mm { load.reasons.push("slump_low") }
-  if slump.mm > @mix.slump_max_mm { load.reasons.push("slump_high") }
+  load.reasons = @mix.reasons(tested, slump)
   if not load.reasons.is_empty() {
     load.state = "rejected"
     load.settled_by = "{caller}"
   }
 
   @loads.push(load)
+  answer_with(201, json.encode(load))
+}
+
+fn Pour.retest(
+  edit self,
+  caller: Caller,
+  ticket: Ticket,
+  tested: TimeOfDay,
+  slump: Slump,
+  water_l: Int,
+) -> Answer {
+  at = @loads.find_where(load => load.ticket == ticket.text) else return refusal(404, "not_found")
+  edit load = @loads[at]
+  tested_at = time(ticket, tested.text)
+  if load.retests.any(
+    it => it.tested_at == tested_at and it.slump_mm == slump.mm and it.water_l == water_l
+  ) {
+    return answer_with(200, json.encode(load))
+  }
+
+  if @is_closed { return refusal(409, "pour_closed") }
+  if load.state != "accepted" and load.reasons.join(",") is not "slump_low" | "slump_high" {
+    return refusal(409, "already_settled")
+  }
+
+  if tested_at <= load.latest_test() { return refusal(409, "before_test") }
+  if load.retests.size == 3 { return refusal(409, "limit_reached") }
+
+  load.reasons = @mix.reasons(tested, slump)
+  if (load.retests.sum(it => it.water_l) + water_l) * 1000 > @mix.max_water * load.volume_l {
+    load.reasons.push("water")
+  }
+
+  load.retests.push(Retest {
+    tested_at,
+    slump_mm: slump.mm,
+    water_l,
+    tested_by: caller.name,
+    reasons: load.reasons,
+  })
+
+  load.state = if load.reasons.is_empty() { "accepted" } else { "rejected" }
+  load.settled_by = if load.reasons.is_empty() { none } else { "{caller}" }
   answer_with(201, json.encode(load))
 }
 
@@ -304,7 +371,7 @@ fn Pour.settle(edit self, caller: Caller, ticket: Ticket, action: Action) -> Ans
 
   if action is :place(_, placed_l, finished) {
     finished_at = time(ticket, finished.text)
-    if finished_at < load.tested_at { return refusal(409, "before_test") }
+    if finished_at < load.latest_test() { return refusal(409, "before_test") }
     if finished.age > @mix.max_age_min * 60 { return refusal(409, "too_old") }
     if placed_l > load.volume_l { return refusal(409, "over_volume") }
     load.state = "placed"
@@ -385,6 +452,38 @@ test "the server agrees with the model on a busy pour" (id: OpeningId, actions: 
   })
 }
 
+// A retest, and then perhaps something else.
+data Turn { caller: Caller, slump: Slump, water_l: Water, then: Action? }
+
+// Retests at random times seldom get far, so here each of three loads is tried at four times in
+// order.
+test "the server agrees with the model on loads that are retested often" (
+  mix: Mix,
+  turns: [[Turn; 3]; 4],
+) with scenarios {
+  set_time_limit(120s)
+  with_model(model => {
+    model.play([
+      (:ann, :create(mix, 120, [:bob, :cat])),
+      (:bob, :on(3, :log(:first, 40, :early, :stiffest))),
+      (:bob, :on(3, :log(:second, 40, :early, :middling))),
+      (:bob, :on(3, :log(:third, 40, :early, :wettest))),
+    ])
+
+    for round, tested in TimeOfDay.all[1..] {
+      for i, turn in turns[round] {
+        retest = Action.retest(Ticket.all[i], tested, turn.slump, turn.water_l)
+        model.play([(turn.caller, :on(3, retest)), (:ann, :on(3, :show))])
+        if turn.then is some(action) { model.play([(turn.caller, :on(3, action))]) }
+      }
+    }
+
+    kill()
+    start([])
+    model.play(every_read())
+  })
+}
+
 // Random steps are often refused, so this makes sure that each change is tried on each pour.
 test "each pour goes from its first load to its close by its own plan" with scenarios {
   with_model(model => {
@@ -395,6 +494,8 @@ test "each pour goes from its first load to its close by its own plan" with scen
         (owner, :log(:third, 1, :early, :middling)),
         (owner, :place(:first, 1, :late_for_wall)),
         (hand, :place(:first, 2, :last_for_wall)),
+        (hand, :retest(:third, :last_for_wall, :stiffest, 0)),
+        (owner, :retest(:third, :late_for_wall, :middling, 0)),
         (hand, :reject(:third)),
         (hand, :log(:third, 1, :early, :middling)),
         (owner, :close),
