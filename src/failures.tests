@@ -9,11 +9,16 @@ import ./model {
 
 with scenarios
 
-// Pour 1 is full, with one load on site and one rejected. Pour 2 is closed, and there is no pour 3.
+// Pour 1 is full, with one load on site and one that has failed three retests. Pour 2 is closed
+// with a retested load, and there is no pour 3.
 // Ann and Bob each own one and crew the other. Cat is a stranger to pour 1, and has left pour 2.
 const set_up: List<(Caller, Step)> = [
   (:ann, :on(1, :log(:second, 4, :early, :stiffest))),
+  (:ann, :on(1, :retest(:second, :last_for_wall, :stiffest, 0))),
+  (:ann, :on(1, :retest(:second, :late_for_wall, :wettest, 0))),
+  (:bob, :on(1, :retest(:second, :last_for_slab, :stiffest, 0))),
   (:ann, :on(1, :order(7))),
+  (:cat, :on(2, :retest(:first, :last_for_wall, :middling, 0))),
   (:cat, :on(2, :reject(:first))),
   (:bob, :on(2, :crew([:ann]))),
   (:bob, :on(2, :close)),
@@ -26,6 +31,12 @@ const actions: List<Action> = [
   :log(:first, 3, :last_for_wall, :stiff),
   :log(:first, 4, :early, :middling),
   :log(:third, 4, :late_for_slab, :stiffest),
+  :retest(:first, :last_for_wall, :middling, 0),
+  :retest(:first, :last_for_slab, :middling, 0),
+  :retest(:second, :last_for_wall, :stiffest, 0),
+  :retest(:second, :last_for_slab, :stiffest, 1),
+  :retest(:second, :late_for_slab, :middling, 0),
+  :retest(:third, :late_for_slab, :middling, 0),
   :place(:first, 4, :early),
   :place(:first, 4, :late_for_slab),
   :place(:first, 4, :last_for_slab),

@@ -1,7 +1,7 @@
 // P5 and P6: callers who act at the same time, and a server or a disk that fails.
 import tasks
 import server/scenarios { kill, power_loss, start }
-import ./helpers { client, outcome, placing, slab, tokens, truck }
+import ./helpers { client, outcome, placing, retesting, slab, tokens, truck }
 import ./main
 import ./model { Answer, Caller, Model, Step, answer_of, every_read, send, with_model }
 
@@ -150,16 +150,72 @@ test "whatever fails, no id is given to two pours" {
   })
 }
 
+// ## Retests
+
+const retest_path = "/pours/1/loads/T1/retest"
+
+// Runs a scene in which Bob's load T1 of 8,000 litres is too stiff, and may take 80 of water.
+fn with_stiff_truck(scene: fn()) {
+  scenarios.run(main.main, settings: [tokens], () => {
+    _ = client("ann").post("/pours", slab.replace(`"crew"`, `"max_water_l_per_m3":10,"crew"`))
+    _ = client("bob").post("/pours/1/loads", truck("T1", 8000).replace("125", "60"))
+    scene()
+  })
+}
+
+fn retest_count() -> Int {
+  client("ann").get("/pours/1/loads").int_at("loads.0.retests.size")
+}
+
+test "two retests that arrive together can't both use the allowance" {
+  with_stiff_truck(() => {
+    outcomes = race([
+      ("ann", "POST", retest_path, retesting("08:50:00", 100, 50)),
+      ("bob", "POST", retest_path, retesting("08:55:00", 100, 50)),
+    ])
+    expect (outcomes, retest_count(), total("on_site_l"), total("rejected_l"))
+      == if outcomes[0] == "201" {
+        (["201", "201"], 2, 0, 8000)
+      } else {
+        (["409 before_test", "201"], 1, 8000, 0)
+      }
+  })
+}
+
+test "whatever fails, a retest that two callers send and then retry counts once" {
+  set_time_limit(120s)
+  with_stiff_truck(() => {
+    (names, sent) = (["ann", "bob"], retesting("08:50:00", 100, 80))
+    replies = simulate(() => tasks.map_index(2, i => client(names[i]).post(retest_path, sent)))
+    power_loss()
+    start([])
+
+    was_kept = retest_count() == 1
+    if replies.any(reply => reply.end is :status(200 | 201)) { expect was_kept }
+    expect replies.count(reply => reply.end is :status(201)) <= 1
+    expect (total("on_site_l"), total("rejected_l")) == if was_kept { (8000, 0) } else { (0, 8000) }
+
+    expect client("bob").post(retest_path, sent).status() == if was_kept { 200 } else { 201 }
+    expect (retest_count(), total("on_site_l"), total("rejected_l")) == (1, 8000, 0)
+  })
+}
+
 // ## Every kind of change, against the model
 
-// After the model's opening, this leaves pour 1 with a load on site, and pour 2 ready to close.
-const set_up: List<(Caller, Step)> = [(:cat, :on(2, :place(:first, 1, :early)))]
+// After the model's opening, this leaves pour 1 with a load on site, and pour 2 ready to close,
+// with a load that has failed on slump.
+const set_up: List<(Caller, Step)> = [
+  (:cat, :on(2, :place(:first, 1, :early))),
+  (:cat, :on(2, :log(:third, 1, :early, :stiff))),
+]
 
 // Each of these then succeeds, if it's alone.
 const changes: List<(Caller, Step)> = [
   (:cat, :create(:wall, 5, [:ann])),
   (:cat, :on(2, :log(:second, 4, :early, :middling))),
   (:bob, :on(1, :log(:second, 4, :early, :stiffest))),
+  (:cat, :on(2, :retest(:third, :last_for_wall, :middling, 0))),
+  (:ann, :on(1, :retest(:first, :last_for_slab, :middling, 1))),
   (:bob, :on(1, :place(:first, 2, :last_for_slab))),
   (:ann, :on(1, :reject(:first))),
   (:ann, :on(1, :order(3))),
