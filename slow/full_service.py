@@ -8,7 +8,7 @@ import sys
 import time
 
 sys.path.insert(0, os.path.join(os.path.dirname(os.path.abspath(__file__)), "..", "test"))
-from support.service import Service, in_parallel, largest_pour, truck
+from support.service import Service, in_parallel, largest_pour, retest, truck
 
 FULL = {"error": "limit_reached"}
 
@@ -35,3 +35,7 @@ with Service() as service:
 
     path = f"/pours/400/loads/{truck(0)['ticket']}/place"
     service.expect(200, "hand0", "POST", path, {"placed_l": 1, "finished_at": "2025-05-01T09:00:00Z"})
+
+    # A retest isn't another load, so it works on a full service.
+    path = f"/pours/400/loads/{truck(1)['ticket']}/retest"
+    assert service.expect(201, "hand0", "POST", path, retest(0, 51))["reasons"] == ["water"]

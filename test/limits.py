@@ -1,6 +1,6 @@
 #!/usr/bin/env python3
 """Takes one owner and one pour to their limits, with the largest rows, and then kills the service."""
-from support.service import Service, in_parallel, largest_pour, truck
+from support.service import Service, in_parallel, largest_pour, retest, truck
 
 FULL = {"error": "limit_reached"}
 NOTE = "🚚" * 500
@@ -9,13 +9,18 @@ with Service() as service:
     def create(_):
         return service.expect(201, "owner0", "POST", "/pours", largest_pour())["id"]
 
-    def log_and_reject(number):
-        load = service.expect(201, "hand49", "POST", "/pours/1/loads", truck(number))
-        path = f"/pours/1/loads/{load['ticket']}/reject"
-        service.expect(200, "hand0", "POST", path, {"note": NOTE})
+    def log(number):
+        return service.expect(201, "hand49", "POST", "/pours/1/loads", truck(number))["ticket"]
+
+    def retest_and_reject(ticket):
+        path = f"/pours/1/loads/{ticket}"
+        for number, water_l in enumerate([20, 20, 10]):
+            service.expect(201, "hand1", "POST", f"{path}/retest", retest(number, water_l))
+        assert service.expect(409, "hand1", "POST", f"{path}/retest", retest(3, 0)) == FULL
+        service.expect(200, "hand0", "POST", f"{path}/reject", {"note": NOTE})
 
     assert sorted(in_parallel(create, range(10_000))) == list(range(1, 10_001))
-    in_parallel(log_and_reject, range(5000))
+    in_parallel(retest_and_reject, in_parallel(log, range(5000)))
     service.kill()
     service.start()
 
@@ -28,7 +33,7 @@ with Service() as service:
     assert page["next"] == 10_000
 
     loads = service.expect(200, "owner0", "GET", "/pours/1/loads")["loads"]
-    assert len(loads) == 5000 and all(load["note"] == NOTE for load in loads)
+    assert len(loads) == 5000 and all(load["note"] == NOTE and len(load["retests"]) == 3 for load in loads)
 
     closed = service.expect(200, "owner0", "POST", "/pours/1/close")
     assert (closed["rejected_l"], closed["cancelled_l"]) == (5_000_000, 15_000_000)

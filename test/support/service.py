@@ -3,6 +3,7 @@ import http.client
 import json
 import os
 import subprocess
+import tarfile
 import tempfile
 import threading
 from concurrent.futures import ThreadPoolExecutor
@@ -16,8 +17,15 @@ def token(name):
 
 
 class Service:
+    def __init__(self, archive=None):
+        """`archive` is a tar file of a folder named data, which the service starts on."""
+        self.archive = archive
+
     def __enter__(self):
         self.folder = tempfile.TemporaryDirectory()
+        if self.archive:
+            with tarfile.open(self.archive) as saved:
+                saved.extractall(self.folder.name)
         self.start()
         return self
 
@@ -61,9 +69,14 @@ def in_parallel(work, items):
 
 def largest_pour():
     return {"name": "🚚" * 100, "ordered_l": 20_000_000, "max_age_min": 90,
-            "slump_min_mm": 75, "slump_max_mm": 125, "crew": CREW}
+            "slump_min_mm": 75, "slump_max_mm": 125, "max_water_l_per_m3": 50, "crew": CREW}
 
 
 def truck(number):
     return {"ticket": f"{number:032}", "volume_l": 1000, "batched_at": "2025-05-01T08:00:00Z",
             "tested_at": "2025-05-01T08:40:00Z", "slump_mm": 100}
+
+
+def retest(number, water_l):
+    """A load's retest, from 0 on, that passes unless it has too much water."""
+    return {"tested_at": f"2025-05-01T08:5{number}:00Z", "slump_mm": 100, "water_l": water_l}
