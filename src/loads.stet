@@ -93,6 +93,31 @@ pub type RetestRefusal = already_settled | before_test | limit_reached
 
 // Returns the load with this retest on its record, whether it has passed or failed.
 pub fn retest(plan: Plan, load: Load, sample: Sample, tested_by: Str) -> Load {
+  // R15
+  spec is_open = load.fate is :accepted | :failed_gate([:slump_low]) | :failed_gate([:slump_high])
+  spec is_later =
+    sample.tested_at > (load.retests.last()?.sample.tested_at else load.delivery.tested_at)
+  claim succeeds == (is_open and is_later and load.retests.size < 3)
+  claim (fails RetestRefusal.already_settled) == not is_open
+  claim (fails RetestRefusal.before_test) == (is_open and not is_later)
+
+  // R16
+  claim if succeeds {
+    (result.fate is :accepted)
+      == (sample.tested_at - load.delivery.batched_at <= plan.max_age_min * 60
+        and plan.slump_min_mm <= sample.slump_mm <= plan.slump_max_mm
+        and (load.retests.sum(it => it.sample.water_l) + sample.water_l) * 1000
+          <= plan.max_water_l_per_m3 * load.delivery.volume_l)
+  }
+
+  // The record gains what the crew reported, and loses nothing.
+  claim if succeeds {
+    result.delivery == load.delivery
+      and result.retests.size == load.retests.size + 1
+      and result.retests[..load.retests.size] == load.retests
+      and result.retests[load.retests.size].sample == sample
+  }
+
   if not load.may_be_retested() { fail RetestRefusal.already_settled }
   if sample.tested_at <= load.last_tested_at() { fail RetestRefusal.before_test }
   if load.retests.size >= max_retests { fail RetestRefusal.limit_reached }

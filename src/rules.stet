@@ -128,6 +128,7 @@ pub State is saved_state.Stored {
       proved require if before.is_valid() { after.has_unique_tickets() }
       proved require if before.is_valid() { after.is_within_orders() }
       proved require if before.is_valid() { after.has_true_tallies() }
+      proved require if before.is_valid() { after.has_sound_loads() }
     }
   }
 }

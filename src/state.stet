@@ -193,6 +193,13 @@ pub fn State.log(
 }
 
 pub fn State.retest(edit self, caller: Str, serial: Int, sample: Sample) -> Logged {
+  // R18, and so a retest that is sent again is never stored again.
+  claim if (old self).has_retest(serial, sample) {
+    succeeds and result.is_repeat and identical(self, old self)
+  }
+
+  claim if succeeds { @has_retest(serial, sample) }
+
   entry = @entry(serial)
   if entry.load.has_retest(sample) { return Logged { entry, is_repeat: true } }
 
@@ -231,6 +238,14 @@ pub fn State.reject(edit self, caller: Str, serial: Int, note: Note) -> Entry {
 
 // Stores what has become of a load, and moves its litres in its pour's tally to match.
 fn State.update_load(edit self, caller: Str, serial: Int, load: Load) -> Entry {
+  proved require @entries.row(serial) is some(stored)
+    and stored.load.delivery == load.delivery
+    and @pours.row(stored.pour_id)?.status == :open
+
+  // Proving these here spares each route a long search.
+  claim if (old self).is_within_orders() { @is_within_orders() }
+  claim if (old self).has_true_tallies() { @has_true_tallies() }
+
   was = @entry(serial)
   pour = @pour(was.pour_id)
   others = pour.tally.minus(was.load) else panic("a pour's tally has its loads")

@@ -16,6 +16,11 @@ pub spec fn State.has_ticket(self, id: Int, ticket: Str) -> Bool {
   }
 }
 
+spec fn State.has_retest(self, serial: Int, sample: Sample) -> Bool {
+  @entries.row(serial) is some(entry)
+    and any stored in entry.load.retests { stored.sample == sample }
+}
+
 // The limits of SPEC.md, written out so that they don't come from `Quotas`.
 pub spec fn State.has_room_for_pour(self, owner: Str) -> Bool {
   @pours.rows_with(it => it.owner, owner).size() < 10_000 and @pours.contents().size() < 100_000

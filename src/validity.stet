@@ -4,7 +4,7 @@
 part of state
 
 pub spec fn State.is_valid(self) -> Bool {
-  @has_unique_tickets() and @is_within_orders() and @has_true_tallies()
+  @has_unique_tickets() and @is_within_orders() and @has_true_tallies() and @has_sound_loads()
 }
 
 pub proof fn new_state_is_valid() { claim State {}.is_valid() }
@@ -40,6 +40,24 @@ spec fn State.has_true_tallies(self) -> Bool {
       and tally.rejected_l == @entries.sum(entry => share_of(entry, id).rejected_l)
       and tally.returned_l == @entries.sum(entry => share_of(entry, id).returned_l)
   }
+}
+
+// R6 and R16: no load on site or in the pour has failed its latest test, or has too much water.
+spec fn State.has_sound_loads(self) -> Bool {
+  every serial: Int {
+    if @entries.row(serial) is some(entry) and entry.load.fate is :accepted | :placed(_) {
+      @pours.row(entry.pour_id) is some(pour) and is_fit_to_pour(pour.plan, entry.load)
+    }
+  }
+}
+
+spec fn is_fit_to_pour(plan: Plan, load: Load) -> Bool {
+  tested_at = load.retests.last()?.sample.tested_at else load.delivery.tested_at
+  slump_mm = load.retests.last()?.sample.slump_mm else load.delivery.slump_mm
+  water_l = load.retests.sum(it => it.sample.water_l)
+  tested_at - load.delivery.batched_at <= plan.max_age_min * 60
+    and plan.slump_min_mm <= slump_mm <= plan.slump_max_mm
+    and water_l * 1000 <= plan.max_water_l_per_m3 * load.delivery.volume_l
 }
 
 // What one load adds to the totals of the pour `id`.
