@@ -1,9 +1,7 @@
 # Notes
 
 ## Open questions
-- **Should a fourth retest stop an accepted load from being placed?** It is `limit_reached`, and an
-  error changes nothing, so its slump and water aren't recorded even if they would fail. The load can
-  still be placed on its third retest, unless someone rejects it by hand.
+None.
 
 ## Rules that must always hold
 1. Concrete that is too old is never accepted or placed. A load is accepted or placed only if its
@@ -48,3 +46,5 @@ These were open questions. Where SPEC.md says otherwise, they stand.
 - **A path of over 4,096 bytes is 414,** and not 401 or 404.
 - **HEAD is answered as GET is,** without the body.
 - **Half a surrogate pair,** such as a lone `\ud83d`, in a name or a note is `invalid_field`.
+- **A fourth retest is `limit_reached` and isn't stored,** even if its slump or water would fail. The
+  load can still be placed on its third, so the crew reject by hand a load that they no longer trust.
