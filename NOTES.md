@@ -1,17 +1,26 @@
 # Notes
 
 ## Open questions
-None.
+- **What should happen when a lower volume would put a load's water over its allowance?** The
+  allowance shrinks with the volume, so a load logged at 8,000 litres that took 80 of water may be
+  over it at 6,000. The ticket would answer 200 and leave it accepted, which breaks rule 1 below. So
+  that correction is refused with 409 `over_allowance`, and changes nothing. The load can still be
+  placed at the volume it had, unless the crew reject it by hand, and either way it won't match the
+  bill. The other choice is to store the volume and reject the load for `water`, but that is final,
+  so a mistyped correction would condemn a good truck.
 
 ## Rules that must always hold
 1. Concrete that is too old is never accepted or placed. A load is accepted or placed only if its
-   latest test is within the plan, and all its added water is within the allowance.
-2. Every litre that I ordered is in exactly one of my pour's totals, and they agree with its loads.
-3. No truck takes a pour over its order, and no ticket is counted twice. A retested truck and its
-   water count once, even when requests race or are retried after a crash.
+   latest test is within the plan, and all its added water is within the allowance for the volume
+   that it has now.
+2. Every litre that I ordered is in exactly one of my pour's totals, and they agree with its loads,
+   after any correction too.
+3. No truck or correction takes a pour over its order, and no ticket is counted twice. A retested
+   truck and its water count once, even when requests race or are retried after a crash.
 4. The record stands: nothing is deleted, a plan never changes, no test is ever changed or lost, and a
    closed pour changes only its crew. A settled load is final, except that one which was rejected for
-   slump alone can be retested, and so come back.
+   slump alone can be retested, and so come back. The volume that a load was first logged with is
+   never changed or lost.
 5. Only I and my crew can see my pour or touch its loads, and only I can change its order, change its
    crew or close it.
 6. What the service said it saved is still there after a crash, and no two pours share an id.
