@@ -28,8 +28,20 @@ pub data Placement { placed_l: Volume, finished_at: Time }
 
 pub type Fate = accepted | placed(Placement) | failed_gate(List<Reason>) | rejected_by_hand(Note)
 
-pub data Load { delivery: Delivery, fate: Fate, retests: Retests = [] }
-  where if fate is :placed(placement) { placement.placed_l <= delivery.volume_l } else { true }
+// The latest change to a load's volume. Its Delivery keeps the volume that it was logged with.
+pub data Correction { volume_l: Volume, corrected_by: Text }
+
+pub data Load {
+  delivery: Delivery,
+  fate: Fate,
+  retests: Retests = [],
+  correction: Correction? = none,
+}
+  where if fate is :placed(placement) {
+    placement.placed_l <= (correction?.volume_l else delivery.volume_l)
+  } else {
+    true
+  }
 
 // A load as it stands in a pour's log.
 pub data Entry { pour_id: Int, ticket: Ticket, load: Load, logged_by: Text, settled_by: Text? }
@@ -37,8 +49,14 @@ pub data Entry { pour_id: Int, ticket: Ticket, load: Load, logged_by: Text, sett
 
 // ## Where a load's litres are
 
+pub fn Load.volume_l(self) -> Volume {
+  claim result == (@correction?.volume_l else @delivery.volume_l)
+
+  if @correction is some(latest) { latest.volume_l } else { @delivery.volume_l }
+}
+
 pub fn Load.on_site_l(self) -> Int {
-  if @fate is :accepted { @delivery.volume_l } else { 0 }
+  if @fate is :accepted { @volume_l() } else { 0 }
 }
 
 pub fn Load.placed_l(self) -> Int {
@@ -46,11 +64,11 @@ pub fn Load.placed_l(self) -> Int {
 }
 
 pub fn Load.returned_l(self) -> Int {
-  if @fate is :placed(placement) { @delivery.volume_l - placement.placed_l } else { 0 }
+  if @fate is :placed(placement) { @volume_l() - placement.placed_l } else { 0 }
 }
 
 pub fn Load.rejected_l(self) -> Int {
-  if @fate is :failed_gate(_) | :rejected_by_hand(_) { @delivery.volume_l } else { 0 }
+  if @fate is :failed_gate(_) | :rejected_by_hand(_) { @volume_l() } else { 0 }
 }
 
 // ## Its tests
@@ -107,12 +125,13 @@ pub fn retest(plan: Plan, load: Load, sample: Sample, tested_by: Str) -> Load {
       == (sample.tested_at - load.delivery.batched_at <= plan.max_age_min * 60
         and plan.slump_min_mm <= sample.slump_mm <= plan.slump_max_mm
         and (load.retests.sum(it => it.sample.water_l) + sample.water_l) * 1000
-          <= plan.max_water_l_per_m3 * load.delivery.volume_l)
+          <= plan.max_water_l_per_m3 * load.volume_l())
   }
 
   // The record gains what the crew reported, and loses nothing.
   claim if succeeds {
     result.delivery == load.delivery
+      and result.correction == load.correction
       and result.retests.size == load.retests.size + 1
       and result.retests[..load.retests.size] == load.retests
       and result.retests[load.retests.size].sample == sample
@@ -124,7 +143,7 @@ pub fn retest(plan: Plan, load: Load, sample: Sample, tested_by: Str) -> Load {
 
   var reasons = gate(plan, load.delivery.batched_at, sample.tested_at, sample.slump_mm)
   water_l = load.retests.sum(earlier => earlier.sample.water_l) + sample.water_l
-  if water_l * 1000 > plan.max_water_l_per_m3 * load.delivery.volume_l { reasons.push(:water) }
+  if water_l * 1000 > plan.max_water_l_per_m3 * load.volume_l() { reasons.push(:water) }
 
   retests = load.retests + [Retest { sample, tested_by, reasons }]
   Load { ..load, fate: fate_for(reasons), retests }
@@ -138,9 +157,9 @@ pub fn place(plan: Plan, load: Load, finished_at: Time, placed_l: Int) -> (Verdi
     == (load.fate is :accepted
       and finished_at >= (load.retests.last()?.sample.tested_at else load.delivery.tested_at)
       and finished_at - load.delivery.batched_at <= plan.max_age_min * 60
-      and 1 <= placed_l <= load.delivery.volume_l)
+      and 1 <= placed_l <= load.volume_l())
   claim if result.0 is :allowed {
-    result.1.placed_l() + result.1.returned_l() == load.delivery.volume_l
+    result.1.placed_l() + result.1.returned_l() == load.volume_l()
   } else {
     result.1 == load
   }
@@ -151,12 +170,12 @@ pub fn place(plan: Plan, load: Load, finished_at: Time, placed_l: Int) -> (Verdi
   }
 
   claim result.1.delivery == load.delivery and result.1.retests == load.retests
+  claim result.1.correction == load.correction
 
-  delivery = load.delivery
   if load.fate is not :accepted { return (:already_settled, load) }
   if finished_at < load.last_tested_at() { return (:before_test, load) }
-  if plan.is_too_old(delivery.batched_at, finished_at) { return (:too_old, load) }
-  if placed_l > delivery.volume_l { return (:over_volume, load) }
+  if plan.is_too_old(load.delivery.batched_at, finished_at) { return (:too_old, load) }
+  if placed_l > load.volume_l() { return (:over_volume, load) }
   if placed_l < 1 { return (:no_volume, load) }
   (:allowed, Load { ..load, fate: :placed(Placement { placed_l, finished_at }) })
 }
@@ -164,7 +183,7 @@ pub fn place(plan: Plan, load: Load, finished_at: Time, placed_l: Int) -> (Verdi
 // Returns none if the load is already settled.
 pub fn reject(load: Load, note: Note) -> Load? {
   claim (result is not none) == (load.fate is :accepted)
-  claim if result is some(rejected) { rejected.rejected_l() == load.delivery.volume_l }
+  claim if result is some(rejected) { rejected.rejected_l() == load.volume_l() }
 
   if load.fate is not :accepted { return none }
   Load { ..load, fate: :rejected_by_hand(note) }

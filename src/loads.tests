@@ -108,3 +108,14 @@ test "a retested load is placed from its latest test on, and settling it keeps i
   expect verdict == :allowed and placed.retests == load.retests
   expect reject(load, "Segregated")?.retests == load.retests
 }
+
+test "a corrected load counts at its new volume on site, in placing, rejecting and its allowance" {
+  (volume_l, allowance_l) = each((800, 8), (12_000, 120))
+  load = Load { ..truck(100), correction: Correction { volume_l, corrected_by: "ann" } }
+  expect load.on_site_l() == volume_l
+  expect place(plan, load, limit, volume_l + 1).0 == :over_volume
+  expect place(plan, load, limit, volume_l - 1).1.returned_l() == 1
+  expect reject(load, "Segregated")?.rejected_l() == volume_l
+  expect retested(load, limit, 100, allowance_l).on_site_l() == volume_l
+  expect retested(load, limit, 100, allowance_l + 1).rejected_l() == volume_l
+}

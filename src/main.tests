@@ -127,7 +127,8 @@ test "loads go through the gate, use up the order, and are listed as logged" {
     expect accepted.body == changed(
       truck("t9", 8000),
       `"logged_by":"bob","state":"accepted","reasons":[],"placed_l":0,"returned_l":0,`
-        + `"finished_at":null,"note":null,"settled_by":null,"retests":[]`,
+        + `"finished_at":null,"note":null,"settled_by":null,"retests":[],`
+        + `"logged_volume_l":8000,"corrected_by":null`,
     )
 
     too_stiff = changed(truck("T9", 12_001), `"slump_mm":74`)
@@ -181,7 +182,8 @@ test "a refused placing leaves the load accepted, and a placed load is final" {
     expect placed.body == changed(
       truck("T1", 8000),
       `"logged_by":"bob","state":"placed","reasons":[],"placed_l":7500,"returned_l":500,`
-        + `"finished_at":"2025-05-01T09:30:00Z","note":null,"settled_by":"ann","retests":[]`,
+        + `"finished_at":"2025-05-01T09:30:00Z","note":null,"settled_by":"ann","retests":[],`
+        + `"logged_volume_l":8000,"corrected_by":null`,
     )
     expect outcome(ann.post(path, placing(7500, "09:30:00"))) == "409 already_settled"
     expect outcome(ann.post("/pours/1/loads/T1/reject", `{"note":"x"}`)) == "409 already_settled"
@@ -201,7 +203,8 @@ test "a load rejected by hand keeps its note, and the names of a crew that has l
     expect rejected.body == changed(
       truck("T1", 8000),
       `"logged_by":"bob","state":"rejected","reasons":["manual"],"placed_l":0,"returned_l":0,`
-        + `"finished_at":null,"note":"Segregated","settled_by":"bob","retests":[]`,
+        + `"finished_at":null,"note":"Segregated","settled_by":"bob","retests":[],`
+        + `"logged_volume_l":8000,"corrected_by":null`,
     )
 
     pour = ann.put("/pours/1/crew", `{"crew":[]}`)

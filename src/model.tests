@@ -154,10 +154,12 @@ data Retest { tested_at: Text, slump_mm: Int, water_l: Int, tested_by: Text, rea
 data Load {
   ticket: Text,
   volume_l: Int,
+  logged_volume_l: Int,
   batched_at: Text,
   tested_at: Text,
   slump_mm: Int,
   logged_by: Text,
+  corrected_by: Text? = none,
   state: Text = "accepted",
   reasons: List<Text> = [],
   placed_l: Int = 0,
@@ -289,7 +291,7 @@ fn Pour.log(
 ) -> Answer {
   tested_at = time(ticket, tested.text)
   if @loads.first_where(load => load.ticket == ticket.text) is some(earlier) {
-    if earlier.volume_l != volume_l
+    if earlier.logged_volume_l != volume_l
         or earlier.tested_at != tested_at
         or earlier.slump_mm != slump.mm {
       return refusal(409, "ticket_conflict")
@@ -304,6 +306,7 @@ fn Pour.log(
   var load = Load {
     ticket: ticket.text,
     volume_l,
+    logged_volume_l: volume_l,
     batched_at: time(ticket, "08:00:00"),
     tested_at,
     slump_mm: slump.mm,

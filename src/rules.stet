@@ -133,6 +133,8 @@ pub State is saved_state.Stored {
   }
 }
 
+fn volume_of(load: Load) -> Int { load.correction?.volume_l else load.delivery.volume_l }
+
 fn latest_test(load: Load) -> Sample {
   if load.retests.last() is some(latest) { return latest.sample }
   Sample { tested_at: load.delivery.tested_at, slump_mm: load.delivery.slump_mm, water_l: 0 }
@@ -140,7 +142,7 @@ fn latest_test(load: Load) -> Sample {
 
 fn is_over_allowance(plan: Plan, load: Load) -> Bool {
   water_l = load.retests.sum(it => it.sample.water_l)
-  water_l * 1000 > plan.max_water_l_per_m3 * load.delivery.volume_l
+  water_l * 1000 > plan.max_water_l_per_m3 * volume_of(load)
 }
 
 fn failed_on_slump_alone(load: Load) -> Bool {

@@ -152,7 +152,7 @@ pub fn State.close(edit self, id: Int) -> Pour {
   // These totals are final, and the bill is checked against them, so count them afresh.
   closed = Pour { ..pour, status: :closed }
   logged = @entries.all_with_key(it => it.pour, id).values().map(entry => entry.load)
-  if logged.sum(load => load.delivery.volume_l) > closed.ordered_l
+  if logged.sum(load => load.volume_l()) > closed.ordered_l
       or closed.totals() != totals.of_loads(closed.ordered_l, :closed, logged) {
     panic("a pour's tally doesn't match its loads")
   }
@@ -239,7 +239,7 @@ pub fn State.reject(edit self, caller: Str, serial: Int, note: Note) -> Entry {
 // Stores what has become of a load, and moves its litres in its pour's tally to match.
 fn State.update_load(edit self, caller: Str, serial: Int, load: Load) -> Entry {
   proved require @entries.row(serial) is some(stored)
-    and stored.load.delivery == load.delivery
+    and stored.load.volume_l() == load.volume_l()
     and @pours.row(stored.pour_id)?.status == :open
 
   // Proving these here spares each route a long search.

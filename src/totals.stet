@@ -16,8 +16,8 @@ pub data Tally {
 pub fn Tally.delivered_l(self) -> Int { @on_site_l + @placed_l + @rejected_l + @returned_l }
 
 pub fn Tally.plus(self, load: Load) -> Tally {
-  require @delivered_l() + load.delivery.volume_l <= 20_000_000
-  claim result.delivered_l() == @delivered_l() + load.delivery.volume_l
+  require @delivered_l() + load.volume_l() <= 20_000_000
+  claim result.delivered_l() == @delivered_l() + load.volume_l()
 
   Tally {
     on_site_l: @on_site_l + load.on_site_l(),
@@ -29,9 +29,7 @@ pub fn Tally.plus(self, load: Load) -> Tally {
 
 // Returns none if the load's litres aren't in the tally.
 pub fn Tally.minus(self, load: Load) -> Tally? {
-  claim if result is some(rest) {
-    rest.delivered_l() == @delivered_l() - load.delivery.volume_l
-  }
+  claim if result is some(rest) { rest.delivered_l() == @delivered_l() - load.volume_l() }
 
   Tally {
     on_site_l: try Litres.of(@on_site_l - load.on_site_l()),
@@ -75,7 +73,7 @@ pub fn Tally.totals(self, ordered_l: OrderLitres, status: Status) -> Totals {
 // Works out the totals from the loads themselves.
 pub fn of_loads(ordered_l: OrderLitres, status: Status, loads: [Load]) -> Totals {
   // P2
-  require loads.sum(load => load.delivery.volume_l) <= ordered_l
+  require loads.sum(load => load.volume_l()) <= ordered_l
   claim result.account_for(ordered_l)
   claim never panics
 
@@ -87,7 +85,7 @@ pub fn of_loads(ordered_l: OrderLitres, status: Status, loads: [Load]) -> Totals
 
   var tally = Tally {}
   for done, next in loads {
-    invariant tally.delivered_l() == loads[..done].sum(load => load.delivery.volume_l)
+    invariant tally.delivered_l() == loads[..done].sum(load => load.volume_l())
 
     tally = tally.plus(next)
   }

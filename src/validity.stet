@@ -21,8 +21,7 @@ spec fn State.has_unique_tickets(self) -> Bool {
 // R7 and R13: a pour's loads never come to more than its order.
 spec fn State.is_within_orders(self) -> Bool {
   every id: Int {
-    volume_l =
-      @entries.sum(entry => if entry.pour_id == id { entry.load.delivery.volume_l } else { 0 })
+    volume_l = @entries.sum(entry => if entry.pour_id == id { volume_of(entry.load) } else { 0 })
     if @pours.row(id) is some(pour) {
       volume_l == pour.tally.delivered_l() and volume_l <= pour.ordered_l
     } else {
@@ -57,7 +56,7 @@ spec fn is_fit_to_pour(plan: Plan, load: Load) -> Bool {
   water_l = load.retests.sum(it => it.sample.water_l)
   tested_at - load.delivery.batched_at <= plan.max_age_min * 60
     and plan.slump_min_mm <= slump_mm <= plan.slump_max_mm
-    and water_l * 1000 <= plan.max_water_l_per_m3 * load.delivery.volume_l
+    and water_l * 1000 <= plan.max_water_l_per_m3 * volume_of(load)
 }
 
 // What one load adds to the totals of the pour `id`.
@@ -65,7 +64,7 @@ spec data Share { on_site_l: Int = 0, placed_l: Int = 0, rejected_l: Int = 0, re
 
 spec fn share_of(entry: Entry, id: Int) -> Share {
   if entry.pour_id != id { return Share {} }
-  volume_l = entry.load.delivery.volume_l
+  volume_l = volume_of(entry.load)
   match entry.load.fate {
     :accepted => Share { on_site_l: volume_l }
     :placed(placement) => Share {

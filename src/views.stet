@@ -82,6 +82,8 @@ pub data LoadView {
   note: Text?,
   settled_by: Text?,
   retests: List<RetestView>,
+  logged_volume_l: Int,
+  corrected_by: Text?,
 }
 
 pub LoadView is Json { writes_null = true }
@@ -90,7 +92,7 @@ pub fn of_entry(entry: Entry) -> LoadView {
   load = entry.load
   LoadView {
     ticket: entry.ticket,
-    volume_l: load.delivery.volume_l,
+    volume_l: load.volume_l(),
     batched_at: times.format(load.delivery.batched_at),
     tested_at: times.format(load.delivery.tested_at),
     slump_mm: load.delivery.slump_mm,
@@ -115,6 +117,8 @@ pub fn of_entry(entry: Entry) -> LoadView {
     note: if load.fate is :rejected_by_hand(note) { note } else { none },
     settled_by: entry.settled_by,
     retests: load.retests.map(of_retest),
+    logged_volume_l: load.delivery.volume_l,
+    corrected_by: load.correction?.corrected_by,
   }
 }
 

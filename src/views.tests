@@ -78,3 +78,11 @@ test "a retest is shown as it was sent" (sample: Sample) {
   retest = Retest { sample: requests.sample(sent), tested_by: "ann", reasons: [] }
   expect_shown(sent, json.encode(of_retest(retest)))
 }
+
+test "a corrected load shows both of its volumes" (delivery: loads.Delivery, volume_l: Volume) {
+  correction = loads.Correction { volume_l, corrected_by: "bob" }
+  load = loads.Load { delivery, fate: :accepted, correction }
+  shown = of_entry(Entry { pour_id: 1, ticket: "T1", load, logged_by: "ann", settled_by: none })
+  expect shown.volume_l == volume_l and shown.logged_volume_l == delivery.volume_l
+  expect shown.corrected_by == "bob" and shown.logged_by == "ann"
+}
