@@ -83,6 +83,8 @@ pub fn Load.has_retest(self, sample: Sample) -> Bool {
   @retests.any(earlier => earlier.sample == sample)
 }
 
+fn Load.water_l(self) -> Int { @retests.sum(earlier => earlier.sample.water_l) }
+
 fn Load.may_be_retested(self) -> Bool {
   match @fate {
     :accepted => true
@@ -105,6 +107,12 @@ pub fn arrive(plan: Plan, delivery: Delivery) -> Load {
 
 fn fate_for(take reasons: List<Reason>) -> Fate {
   if reasons.is_empty() { :accepted } else { :failed_gate(reasons) }
+}
+
+fn is_over_allowance(plan: Plan, volume_l: Volume, water_l: Int) -> Bool {
+  require 0 <= water_l <= 1000 * max_retests
+
+  water_l * 1000 > plan.max_water_l_per_m3 * volume_l
 }
 
 pub type RetestRefusal = already_settled | before_test | limit_reached
@@ -142,11 +150,27 @@ pub fn retest(plan: Plan, load: Load, sample: Sample, tested_by: Str) -> Load {
   if load.retests.size >= max_retests { fail RetestRefusal.limit_reached }
 
   var reasons = gate(plan, load.delivery.batched_at, sample.tested_at, sample.slump_mm)
-  water_l = load.retests.sum(earlier => earlier.sample.water_l) + sample.water_l
-  if water_l * 1000 > plan.max_water_l_per_m3 * load.volume_l() { reasons.push(:water) }
+  if is_over_allowance(plan, load.volume_l(), load.water_l() + sample.water_l) {
+    reasons.push(:water)
+  }
 
   retests = load.retests + [Retest { sample, tested_by, reasons }]
   Load { ..load, fate: fate_for(reasons), retests }
+}
+
+pub type CorrectionRefusal = already_settled | over_order | over_allowance
+
+// Returns the load at this volume, or none if that is the volume it already has. `outstanding_l`
+// is its pour's.
+pub fn correct(plan: Plan, load: Load, correction: Correction, outstanding_l: Int) -> Load? {
+  volume_l = correction.volume_l
+  if load.fate is not :accepted { fail CorrectionRefusal.already_settled }
+  if volume_l == load.volume_l() { return none }
+  if volume_l - load.volume_l() > outstanding_l { fail CorrectionRefusal.over_order }
+
+  // The allowance shrinks with the volume, and no load may stay accepted with too much water.
+  if is_over_allowance(plan, volume_l, load.water_l()) { fail CorrectionRefusal.over_allowance }
+  Load { ..load, correction }
 }
 
 pub type Verdict = allowed | already_settled | before_test | too_old | over_volume | no_volume

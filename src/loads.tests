@@ -119,3 +119,41 @@ test "a corrected load counts at its new volume on site, in placing, rejecting a
   expect retested(load, limit, 100, allowance_l).on_site_l() == volume_l
   expect retested(load, limit, 100, allowance_l + 1).rejected_l() == volume_l
 }
+
+fn corrected(load: Load, volume_l: Volume, outstanding_l: Int) -> Load? {
+  correct(plan, load, Correction { volume_l, corrected_by: "ann" }, outstanding_l)
+}
+
+test "a volume goes down, or up by as much as is outstanding, and nothing else changes" {
+  load = retested(truck(74), limit, 100, 0)
+  (volume_l, outstanding_l) = each((1, 0), (7999, 0), (8001, 1), (20_000, 12_000))
+  expect corrected(load, volume_l, outstanding_l)
+    == Load { ..load, correction: Correction { volume_l, corrected_by: "ann" } }
+  expect corrected(load, 8001, 0) fails :over_order
+}
+
+test "a second correction is measured from the first, and the same volume is no change" {
+  expect corrected(truck(100), 8000, 0) is none
+  load = corrected(truck(100), 800, 0) else panic("it was 8,000")
+  expect corrected(load, 800, 0) is none
+  expect corrected(load, 8000, 7199) fails :over_order
+  expect corrected(load, 8000, 7200)?.correction
+    == Correction { volume_l: 8000, corrected_by: "ann" }
+}
+
+test "a load that is placed, or rejected for any reason, can't be corrected" {
+  for load in [
+    place(plan, truck(100), limit, 1).1,
+    reject(truck(100), "Segregated") else panic("it was accepted"),
+    truck(74),
+    retested(truck(100), limit, 100, 81),
+  ] {
+    expect corrected(load, each(1, 8000, 20_000), 0) fails :already_settled
+  }
+}
+
+test "a volume can't be lowered so far that all its water is over the allowance" {
+  load = retested(retested(truck(60), tested + 1, 70, 30), tested + 2, 80, 30)
+  expect corrected(load, 6000, 0)?.on_site_l() == 6000
+  expect corrected(load, each(1, 5999), 0) fails :over_allowance
+}

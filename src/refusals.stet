@@ -21,6 +21,7 @@ pub table Refusal    | status: u16 {
   before_test        | 409
   too_old            | 409
   over_volume        | 409
+  over_allowance     | 409
   below_delivered    | 409
   loads_on_site      | 409
 }

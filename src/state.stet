@@ -3,7 +3,9 @@ part rules, terms, validity
 
 import server/saved_state
 import server/store
-import ./loads { Delivery, Entry, Load, Note, Placement, Sample, Ticket, arrive }
+import ./loads {
+  Correction, Delivery, Entry, Load, Note, Placement, Sample, Ticket, Volume, arrive,
+}
 import ./plans { Plan }
 import ./pours { Action, Crew, Pour, may }
 import ./refusals { Refusal }
@@ -215,6 +217,26 @@ pub fn State.retest(edit self, caller: Str, serial: Int, sample: Sample) -> Logg
   Logged { entry: @update_load(caller, serial, load), is_repeat: false }
 }
 
+pub fn State.correct(edit self, caller: Str, serial: Int, volume_l: Volume) -> Entry {
+  entry = @entry(serial)
+  pour = @open_pour(entry.pour_id)
+  correction = Correction { volume_l, corrected_by: caller }
+  changed = loads.correct(
+    pour.plan,
+    entry.load,
+    correction,
+    pour.totals().outstanding_l,
+  ) catch refusal {
+    match refusal {
+      :already_settled => fail Refusal.already_settled
+      :over_order => fail Refusal.over_order
+      :over_allowance => fail Refusal.over_allowance
+    }
+  }
+
+  if changed is some(load) { @update_load(caller, serial, load) } else { entry }
+}
+
 pub fn State.place(edit self, caller: Str, serial: Int, placement: Placement) -> Entry {
   entry = @entry(serial)
   pour = @open_pour(entry.pour_id)
@@ -239,8 +261,10 @@ pub fn State.reject(edit self, caller: Str, serial: Int, note: Note) -> Entry {
 // Stores what has become of a load, and moves its litres in its pour's tally to match.
 fn State.update_load(edit self, caller: Str, serial: Int, load: Load) -> Entry {
   proved require @entries.row(serial) is some(stored)
-    and stored.load.volume_l() == load.volume_l()
-    and @pours.row(stored.pour_id)?.status == :open
+    and @pours.row(stored.pour_id) is some(its_pour)
+    and its_pour.status is :open
+    and its_pour.tally.delivered_l() - stored.load.volume_l() + load.volume_l()
+      <= its_pour.ordered_l
 
   // Proving these here spares each route a long search.
   claim if (old self).is_within_orders() { @is_within_orders() }

@@ -1,4 +1,4 @@
-import ./loads { Retest, Volume }
+import ./loads { Retest }
 import ./plans { Reason, Slump }
 
 fn pour_of(owner: Str) -> Pour {
@@ -94,6 +94,23 @@ test "a repeat of any stored retest changes nothing, and outranks a closed pour"
   ] {
     expect state.retest("bob", 1, other) fails :pour_closed
   }
+}
+
+test "a correction moves the difference between outstanding and on site, and the close counts it" {
+  var state = State {}
+  id = state.create(pour_of("ann"))
+  for ticket in ["A", "B"] { _ = state.log("bob", id, ticket, delivery_of(800)) }
+  expect state.correct("bob", 1, 19_201) fails :over_order
+  for volume_l in [19_200, 1, 8000] {
+    _ = state.correct("bob", 1, volume_l)
+    expect state.pour(id).tally == Tally { on_site_l: 800 + volume_l }
+    expect state.pour(id).totals().outstanding_l == 19_200 - volume_l
+  }
+
+  expect state.correct("ann", 1, 8000).load.correction?.corrected_by == "bob"
+  for serial in 1..=2 { _ = state.reject("bob", serial, "Segregated") }
+  expect state.close(id).totals().cancelled_l == 11_200
+  expect state.correct("bob", 1, each(8000, 20_000)) fails :pour_closed
 }
 
 // ## The rules
