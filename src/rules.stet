@@ -1,6 +1,6 @@
 // What every change to the stored data has to obey. These are tested before each change is saved,
 // and are proved of every route, including any that's added later. They restate SPEC.md rather than
-// call `may`, `gate`, `retest` or `place`, so that a slip in one of those can't change them too.
+// call `may`, `gate`, `retest`, `correct` or `place`, so that a slip in one can't change them too.
 part of state
 
 pub State is saved_state.Stored {
@@ -63,6 +63,18 @@ pub State is saved_state.Stored {
     kept_tests_stand =
       tx.keeps_rule("retests are only added, in order, with their verdicts", tests_stand)
     proved require kept_tests_stand
+
+    volumes_stand = entries.all_changes(before.entries, (_, old_entry, new_entry) => {
+      now = new_entry else return true
+      was = old_entry else return now.load.correction is none
+      now.load.correction == was.load.correction or only_corrects(user, was.load, now.load)
+    })
+
+    kept_volumes_stand = tx.keeps_rule(
+      "a correction only changes an accepted load's volume, and names who made it",
+      volumes_stand,
+    )
+    proved require kept_volumes_stand
 
     by_members = entries.all_changes(before.entries, (_, old_entry, new_entry) => {
       now = new_entry else return true
@@ -159,6 +171,15 @@ fn adds_one_retest(was: Load, now: Load) -> Bool {
       :failed_gate(reasons) => added.reasons == reasons
       :placed(_) | :rejected_by_hand(_) => false
     }
+}
+
+fn only_corrects(user: Str, was: Load, now: Load) -> Bool {
+  correction = now.correction else return false
+  was.fate is :accepted
+    and now.fate is :accepted
+    and now.retests == was.retests
+    and correction.volume_l != volume_of(was)
+    and correction.corrected_by == user
 }
 
 // Returns whether one sum in each pour's tally has changed by as much as its loads have.

@@ -265,9 +265,8 @@ fn retested_site() -> State {
   state
 }
 
-// Returns the rule that is broken if Bob makes this change to a load of `retested_site()`, or "".
-fn refusal_of_load(serial: Int, change: fn(edit Load)) -> Text {
-  before = retested_site()
+// Returns the rule that is broken if Bob makes this change to a load, or "".
+fn refusal_of_load(serial: Int, change: fn(edit Load), before: State = retested_site()) -> Text {
   var after = copy before, load = copy before.entry(serial).load
   change(edit load)
   _ = after.update_load("bob", serial, load)
@@ -323,4 +322,57 @@ test "the rules judge a load by its latest test and all its water, and refuse an
     :slump_low,
   ])).contains("true reasons")
   expect refusal_of_load(2, load => load.forge_retest(good, [], "ann")).contains("own names")
+}
+
+// Ann's pour allows 10 litres of water a cubic metre. Load 1 was logged at 800 litres, corrected by
+// her to 8,000, and then given 60 of water. Load 2 has failed on slump alone.
+fn corrected_site() -> State {
+  var state = State {}, pour = pour_of("ann")
+  pour.plan.max_water_l_per_m3 = 10
+  _ = state.create(pour)
+  _ = state.log("bob", 1, "A", delivery_of(800))
+  _ = state.correct("ann", 1, 8000)
+  _ = state.retest("bob", 1, Sample { ..sample_of(1, 100), water_l: 60 })
+  _ = state.log("bob", 1, "B", Delivery { ..delivery_of(800), slump_mm: 74 })
+  state
+}
+
+fn Load.forge_volume(edit self, volume_l: Volume, corrected_by: Str = "bob") {
+  @correction = Correction { volume_l, corrected_by }
+}
+
+test "the rules refuse a correction that is lost, empty, in another's name or part of more" {
+  expect refusal_of_load(1, load => load.forge_volume(6000), corrected_site()) == ""
+  expect refusal_of_load(
+    1,
+    load => match each(0..5) {
+      0 => load.correction = none
+      1 => load.forge_volume(8000)
+      2 => load.forge_volume(6000, "ann")
+      3 => {
+        load.forge_volume(6000)
+        load.fate = :rejected_by_hand("Late")
+      }
+      else => {
+        load.forge_volume(6000)
+        load.forge_retest(sample_of(2, 100), [])
+      }
+    },
+    corrected_site(),
+  ).contains("a correction only")
+
+  expect refusal_of("bob", state => {
+    var entry = Entry { ..state.entry(1), ticket: "C" }
+    entry.load.forge_volume(1)
+    state.entries.insert(3, entry)
+  }).contains("a correction only")
+}
+
+test "the rules keep the logged volume, a settled load's volume, and the allowance" {
+  expect refusal_of_load(1, load => { load.delivery.volume_l = 8000 }, corrected_site())
+    .contains("a load stays")
+  expect refusal_of_load(2, load => load.forge_volume(8000), corrected_site())
+    .contains("a load stays")
+  expect refusal_of_load(1, load => load.forge_volume(5999), corrected_site())
+    .contains("within the plan")
 }
