@@ -45,3 +45,5 @@ pub fn retesting(clock: Str, slump_mm: Int, water_l: Int) -> Text {
     .put("water_l", water_l)
     .finish()
 }
+
+pub fn correcting(volume_l: Int) -> Text { json.object().put("volume_l", volume_l).finish() }

@@ -1,7 +1,9 @@
 // These scenes run the real server on a simulated network, disk and clock.
 import json
 import server/scenarios { Reply, anonymous, kill, send_sigterm, start, start_command, wait }
-import ./helpers { changed, client, outcome, placing, retesting, slab, token, tokens, truck }
+import ./helpers {
+  changed, client, correcting, outcome, placing, retesting, slab, token, tokens, truck,
+}
 
 with scenarios
 
@@ -265,6 +267,7 @@ test "a closed pour changes only its crew" {
       ann.post("/pours/1/close", ""),
       ann.put("/pours/1/order", `{"ordered_l":1}`),
       ann.post("/pours/1/loads", truck("T2", 20_000)),
+      ann.put("/pours/1/loads/T1/volume", correcting(8000)),
       ann.post("/pours/1/loads/T1/place", placing(1, "09:00:00")),
       ann.post("/pours/1/loads/T1/reject", `{"note":"x"}`),
     ] {
@@ -428,5 +431,83 @@ test "the owner's example of a retest" {
     third = `{"tested_at":"2025-05-02T09:10:00Z","slump_mm":100,"water_l":0}`
     expect outcome(bob.post(path, third)) == "409 already_settled"
     expect_reply(ann.post(path, first), 200, rejected)
+  })
+}
+
+test "the owner's example of a correction" {
+  with_server(() => {
+    (ann, bob, path) = (client("ann"), client("bob"), "/pours/2/loads/B1/volume")
+    _ = ann.post("/pours", slab)
+    _ = ann.post("/pours", changed(slab, `"ordered_l":8000,"max_water_l_per_m3":10`))
+    _ = bob.post("/pours/2/loads", changed(truck("A1", 8000), `"slump_mm":130`))
+    expect_reply(
+      ann.put("/pours/2/order", `{"ordered_l":20000}`),
+      200,
+      `"ordered_l":20000,"outstanding_l":12000,"rejected_l":8000`,
+    )
+
+    mistyped = `{"ticket":"B1","volume_l":800,"batched_at":"2025-05-02T09:00:00Z",`
+      + `"tested_at":"2025-05-02T09:30:00Z","slump_mm":100}`
+    expect_reply(
+      ann.post("/pours/2/loads", mistyped),
+      201,
+      `"state":"accepted","volume_l":800,"logged_volume_l":800,"corrected_by":null`,
+    )
+    expect outcome(bob.put(path, correcting(12_001))) == "409 over_order"
+
+    volumes = `"volume_l":8000,"logged_volume_l":800,"corrected_by":"bob"`
+    expect_reply(
+      bob.put(path, correcting(8000)),
+      200,
+      `"ticket":"B1","state":"accepted","logged_by":"ann","settled_by":null,"slump_mm":100,`
+        + `"retests":[],`
+        + volumes,
+    )
+    expect_reply(
+      ann.get("/pours/2"),
+      200,
+      `"ordered_l":20000,"outstanding_l":4000,"on_site_l":8000,"placed_l":0,"rejected_l":8000,`
+        + `"returned_l":0,"cancelled_l":0`,
+    )
+    expect_reply(ann.post("/pours/2/loads", mistyped), 200, volumes)
+    expect_reply(
+      ann.post("/pours/2/loads/B1/place", `{"placed_l":7500,"finished_at":"2025-05-02T10:00:00Z"}`),
+      200,
+      `"state":"placed","placed_l":7500,"returned_l":500,"settled_by":"ann",` + volumes,
+    )
+    expect outcome(bob.put(path, correcting(8000))) == "409 already_settled"
+  })
+}
+
+test "`corrected_by` names whoever last changed the volume, even back to what was logged" {
+  with_server(() => {
+    (ann, bob, path) = (client("ann"), client("bob"), "/pours/1/loads/T1/volume")
+    _ = ann.post("/pours", slab)
+    logged = bob.post("/pours/1/loads", truck("T1", 800))
+    expect ann.put(path, correcting(800)).body == logged.body
+
+    corrected = bob.put(path, correcting(8000))
+    expect ann.put(path, correcting(8000)).body == corrected.body
+    expect outcome(ann.post("/pours/1/loads", truck("T1", 8000))) == "409 ticket_conflict"
+    expect_reply(
+      ann.put(path, correcting(800)),
+      200,
+      `"volume_l":800,"logged_volume_l":800,"corrected_by":"ann"`,
+    )
+  })
+}
+
+test "a correction that would leave a load with too much water is refused" {
+  with_server(() => {
+    (ann, path) = (client("ann"), "/pours/1/loads/T1/volume")
+    _ = ann.post("/pours", changed(slab, `"max_water_l_per_m3":10`))
+    _ = ann.post("/pours/1/loads", truck("T1", 8000))
+    watered = ann.post("/pours/1/loads/T1/retest", retesting("08:50:00", 100, 60))
+    expect outcome(ann.put(path, correcting(5999))) == "409 over_allowance"
+    expect ann.get("/pours/1/loads").json_at("loads.0") == watered.body
+
+    corrected = ann.put(path, correcting(6000))
+    expect_reply(corrected, 200, `"state":"accepted","volume_l":6000`)
+    expect corrected.json_at("retests") == watered.json_at("retests")
   })
 }

@@ -21,20 +21,30 @@ pub fn Pour.totals(self) -> Totals {
   @tally.totals(@ordered_l, @status)
 }
 
-pub type Action = read | log | retest | place | reject | change_order | change_crew | close
+pub type Action =
+  | read
+  | log
+  | retest
+  | correct
+  | place
+  | reject
+  | change_order
+  | change_crew
+  | close
 
 // P4
 pub fn may(caller: Str, pour: Pour, action: Action) -> Bool {
   claim result
     == (caller == pour.owner
-      or (pour.crew.has(caller) and action is :read | :log | :retest | :place | :reject))
+      or (pour.crew.has(caller) and action is :read | :log | :retest | :correct | :place | :reject))
 
   // Nobody can change a pour that they can't see, and only its owner can hand out access to it.
   claim if result { caller == pour.owner or pour.crew.has(caller) }
   claim if result and action is :change_crew { caller == pour.owner }
 
   match action {
-    :read | :log | :retest | :place | :reject => caller == pour.owner or pour.crew.has(caller)
+    :read | :log | :retest | :correct | :place | :reject =>
+      caller == pour.owner or pour.crew.has(caller)
     :change_order | :change_crew | :close => caller == pour.owner
   }
 }

@@ -93,6 +93,15 @@ pub fn retest_load(edit state: State, user: Str, id: Int, ticket: Str, body: [u8
   http.json_of(if logged.is_repeat { 200 } else { 201 }, views.of_entry(logged.entry))
 }
 
+pub fn correct_load(edit state: State, user: Str, id: Int, ticket: Str, body: [u8]) -> Response {
+  claim (fails Refusal.not_found)
+    == ((old state).role_of(user, id) is :stranger or not (old state).has_ticket(id, ticket))
+  claim never (fails Refusal.forbidden)
+
+  serial = state.serial_for(user, id, ticket, :correct)
+  http.json_of(200, views.of_entry(state.correct(user, serial, requests.volume(body))))
+}
+
 pub fn place_load(edit state: State, user: Str, id: Int, ticket: Str, body: [u8]) -> Response {
   claim (fails Refusal.not_found)
     == ((old state).role_of(user, id) is :stranger or not (old state).has_ticket(id, ticket))

@@ -76,6 +76,11 @@ pub fn sample(body: [u8]) -> Sample {
   }
 }
 
+pub fn volume(body: [u8]) -> Volume {
+  sent = object(body, ["volume_l"])
+  valid(Volume.of(integer(sent.at("volume_l"))))
+}
+
 pub fn placement(body: [u8]) -> Placement {
   sent = object(body, ["placed_l", "finished_at"])
   Placement {

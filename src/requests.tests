@@ -1,4 +1,4 @@
-import ./helpers { changed, placing, retesting, slab, truck }
+import ./helpers { changed, correcting, placing, retesting, slab, truck }
 
 fn read_pour(body: [u8]) -> Pour { new_pour(body, "ann", ["ann", "bob", "cat"]) }
 
@@ -132,6 +132,13 @@ test "a retest's fields are all required, and are checked" {
   expect sample(retesting("09:00:00", each(-1, 301), 0)) fails :invalid_field
   expect sample(retesting("09:00:00", 0, each(-1, 1001))) fails :invalid_field
   expect sample(changed(sent, `"water_l":1.0`)) fails :invalid_field
+}
+
+test "a corrected volume is an integer from 1 to 20,000" {
+  expect volume(`{"logged_volume_l":1}`) fails :missing_field
+  expect volume(correcting(each(-1, 0, 20_001))) fails :invalid_field
+  expect volume(`{"volume_l":` + each("null", "1.0", "1e3", `"1"`) + "}") fails :invalid_field
+  expect volume(correcting(1)) == 1 and volume(correcting(20_000)) == 20_000
 }
 
 test "a placing and a note are checked" {

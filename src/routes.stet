@@ -19,6 +19,7 @@ pub fn add_routes(edit router: http.Router<Text>) {
   router.write("POST /pours/:id/loads", log_load)
   router.read("GET /pours/:id/loads", list_loads)
   router.write("POST /pours/:id/loads/:ticket/retest", retest_load)
+  router.write("PUT /pours/:id/loads/:ticket/volume", correct_load)
   router.write("POST /pours/:id/loads/:ticket/place", place_load)
   router.write("POST /pours/:id/loads/:ticket/reject", reject_load)
 }
@@ -87,6 +88,18 @@ fn retest_load(
 ) -> Response {
   change(request, caller, (state, user) => {
     replies.retest_load(edit state, user, pour_id(id), ticket, body.bytes)
+  })
+}
+
+fn correct_load(
+  caller: SignedIn<Text>,
+  request: Request,
+  id: Str,
+  ticket: Str,
+  body: Body,
+) -> Response {
+  change(request, caller, (state, user) => {
+    replies.correct_load(edit state, user, pour_id(id), ticket, body.bytes)
   })
 }
 
