@@ -51,6 +51,7 @@ pub type Action =
   | list_loads
   | log(Ticket, Litres, tested: TimeOfDay, Slump)
   | retest(Ticket, tested: TimeOfDay, Slump, Water)
+  | correct(Ticket, Litres)
   | place(Ticket, Litres, finished: TimeOfDay)
   | reject(Ticket)
   | order(Order)
@@ -102,6 +103,11 @@ pub fn request_of(caller: Caller, step: Step) -> (Text, Text, Text) {
         .put("slump_mm", slump.mm)
         .put("water_l", water_l)
         .finish(),
+    )
+    :on(id, :correct(ticket, volume_l)) => (
+      "PUT",
+      "/pours/{id}/loads/{ticket.text}/volume",
+      json.object().put("volume_l", volume_l).finish(),
     )
     :on(id, :place(ticket, placed_l, finished)) => (
       "POST",
@@ -253,6 +259,7 @@ fn Pour.answer(edit self, caller: Caller, action: Action) -> Answer {
     :log(ticket, volume_l, tested, slump) => return @log(caller, ticket, volume_l, tested, slump)
     :retest(ticket, tested, slump, water_l) =>
       return @retest(caller, ticket, tested, slump, water_l)
+    :correct(ticket, volume_l) => return @correct(caller, ticket, volume_l)
     :place(ticket, _, _) | :reject(ticket) => return @settle(caller, ticket, action)
     :order(ordered_l) => {
       if @is_closed { return refusal(409, "pour_closed") }
@@ -364,6 +371,22 @@ fn Pour.retest(
   load.state = if load.reasons.is_empty() { "accepted" } else { "rejected" }
   load.settled_by = if load.reasons.is_empty() { none } else { "{caller}" }
   answer_with(201, json.encode(load))
+}
+
+fn Pour.correct(edit self, caller: Caller, ticket: Ticket, volume_l: Int) -> Answer {
+  at = @loads.find_where(load => load.ticket == ticket.text) else return refusal(404, "not_found")
+  if @is_closed { return refusal(409, "pour_closed") }
+  outstanding_l = @ordered_l - @delivered_l()
+  edit load = @loads[at]
+  if load.state != "accepted" { return refusal(409, "already_settled") }
+  if volume_l - load.volume_l > outstanding_l { return refusal(409, "over_order") }
+  if load.retests.sum(it => it.water_l) * 1000 > @mix.max_water * volume_l {
+    return refusal(409, "over_allowance")
+  }
+
+  if volume_l != load.volume_l { load.corrected_by = "{caller}" }
+  load.volume_l = volume_l
+  answer_with(200, json.encode(load))
 }
 
 fn Pour.settle(edit self, caller: Caller, ticket: Ticket, action: Action) -> Answer {
@@ -487,6 +510,40 @@ test "the server agrees with the model on loads that are retested often" (
   })
 }
 
+// A correction, and then perhaps something else.
+data Amendment { caller: Caller, volume_l: Litres, then: Action? }
+
+// One load is corrected before and after a retest, in an order that may have little room for it.
+test "the server agrees with the model on a load that is corrected often" (
+  mix: Mix,
+  ordered_l: Order,
+  logged_l: Litres,
+  water_l: Water,
+  rounds: [[Amendment; 3]; 2],
+) with scenarios {
+  set_time_limit(120s)
+  with_model(model => {
+    log = Step.on(3, :log(:first, logged_l, :early, :middling))
+    model.play([(:ann, :create(mix, 120, [:bob, :cat])), (:bob, log)])
+    for round in rounds {
+      for turn in round {
+        model.play([(turn.caller, :on(3, :correct(:first, turn.volume_l))), (:ann, :on(3, :show))])
+        if turn.then is some(action) { model.play([(turn.caller, :on(3, action))]) }
+      }
+
+      model.play([
+        (:cat, :on(3, :retest(:first, :last_for_wall, :middling, water_l))),
+        (:ann, :on(3, :order(ordered_l))),
+        (:cat, log),
+      ])
+    }
+
+    kill()
+    start([])
+    model.play(every_read())
+  })
+}
+
 // Random steps are often refused, so this makes sure that each change is tried on each pour.
 test "each pour goes from its first load to its close by its own plan" with scenarios {
   with_model(model => {
@@ -495,6 +552,7 @@ test "each pour goes from its first load to its close by its own plan" with scen
         (hand, :log(:second, 4, :late_for_wall, :wettest)),
         (owner, :order(12)),
         (owner, :log(:third, 1, :early, :middling)),
+        (hand, :correct(:third, 4)),
         (owner, :place(:first, 1, :late_for_wall)),
         (hand, :place(:first, 2, :last_for_wall)),
         (hand, :retest(:third, :last_for_wall, :stiffest, 0)),
