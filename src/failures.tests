@@ -37,6 +37,12 @@ const actions: List<Action> = [
   :retest(:second, :last_for_slab, :stiffest, 1),
   :retest(:second, :late_for_slab, :middling, 0),
   :retest(:third, :late_for_slab, :middling, 0),
+  :correct(:first, 1),
+  :correct(:first, 3),
+  :correct(:first, 4),
+  :correct(:second, 4),
+  :correct(:second, 40),
+  :correct(:third, 40),
   :place(:first, 4, :early),
   :place(:first, 4, :late_for_slab),
   :place(:first, 4, :last_for_slab),

@@ -1,7 +1,7 @@
 // P5 and P6: callers who act at the same time, and a server or a disk that fails.
 import tasks
 import server/scenarios { kill, power_loss, start }
-import ./helpers { client, outcome, placing, retesting, slab, tokens, truck }
+import ./helpers { client, correcting, outcome, placing, retesting, slab, tokens, truck }
 import ./main
 import ./model { Answer, Caller, Model, Step, answer_of, every_read, send, with_model }
 
@@ -200,6 +200,63 @@ test "whatever fails, a retest that two callers send and then retry counts once"
   })
 }
 
+// ## Corrections
+
+const volume_path = "/pours/1/loads/T1/volume"
+
+test "two corrections and a truck that arrive together don't overdraw the order" {
+  with_site(() => {
+    _ = client("bob").post("/pours/1/loads", truck("T2", 1000))
+    outcomes = race([
+      ("ann", "PUT", volume_path, correcting(14_000)),
+      ("bob", "PUT", "/pours/1/loads/T2/volume", correcting(7000)),
+      ("bob", "POST", "/pours/1/loads", truck("A", 6000)),
+    ])
+    expect outcomes.count(it => it == "409 over_order") == 2
+    expect (total("on_site_l"), total("outstanding_l")) == (15_000, 5000)
+  })
+}
+
+test "a lower volume that races added water never leaves a load accepted with too much" {
+  with_stiff_truck(() => {
+    _ = client("bob").post(retest_path, retesting("08:45:00", 100, 0))
+    outcomes = race([
+      ("ann", "PUT", volume_path, correcting(6000)),
+      ("bob", "POST", retest_path, retesting("08:50:00", 100, 80)),
+    ])
+    expect (outcomes, total("on_site_l"), total("rejected_l"))
+      == if outcomes[0] == "200" {
+        (["200", "201"], 0, 6000)
+      } else {
+        (["409 over_allowance", "201"], 8000, 0)
+      }
+  })
+}
+
+// The second caller's 200 writes nothing, so it has to wait for the first's to be saved.
+test "whatever fails, a correction that two callers send is kept once it's answered" {
+  set_time_limit(120s)
+  with_site(() => {
+    (names, sent) = (["ann", "bob"], correcting(9000))
+    replies = simulate(() => tasks.map_index(2, i => client(names[i]).put(volume_path, sent)))
+    power_loss()
+    start([])
+
+    log = client("ann").get("/pours/1/loads")
+    for reply in replies {
+      if reply.end is :status(200) { expect log.json_at("loads.0") == reply.body }
+    }
+
+    expect log.int_at("loads.0.logged_volume_l") == 8000
+    expect (log.int_at("loads.0.volume_l"), total("on_site_l"), total("outstanding_l"))
+      == if log.json_at("loads.0.corrected_by") == "null" {
+        (8000, 8000, 12_000)
+      } else {
+        (9000, 9000, 11_000)
+      }
+  })
+}
+
 // ## Every kind of change, against the model
 
 // After the model's opening, this leaves pour 1 with a load on site, and pour 2 ready to close,
@@ -216,6 +273,8 @@ const changes: List<(Caller, Step)> = [
   (:bob, :on(1, :log(:second, 4, :early, :stiffest))),
   (:cat, :on(2, :retest(:third, :last_for_wall, :middling, 0))),
   (:ann, :on(1, :retest(:first, :last_for_slab, :middling, 1))),
+  (:ann, :on(1, :correct(:first, 4))),
+  (:bob, :on(1, :correct(:first, 1))),
   (:bob, :on(1, :place(:first, 2, :last_for_slab))),
   (:ann, :on(1, :reject(:first))),
   (:ann, :on(1, :order(3))),

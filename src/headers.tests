@@ -64,6 +64,7 @@ const every_route: List<Step> = [
   :on(1, :show),
   :on(1, :log(:second, 4, :early, :middling)),
   :on(1, :retest(:first, :late_for_wall, :middling, 0)),
+  :on(1, :correct(:first, 4)),
   :on(1, :place(:first, 2, :last_for_slab)),
   :on(1, :reject(:second)),
   :on(1, :list_loads),

@@ -2,7 +2,7 @@
 // every route, and has to be sent the same bytes in both.
 import server/scenarios { anonymous }
 import server/two_worlds
-import ./helpers { changed, client, placing, retesting, slab, tokens, truck }
+import ./helpers { changed, client, correcting, placing, retesting, slab, tokens, truck }
 import ./main
 
 with scenarios
@@ -26,6 +26,7 @@ fn pry(id: Int) {
     ("POST", "/loads", truck("T1", 8000)),
     ("POST", "/loads", truck("T2", 20_000)),
     ("POST", "/loads/T1/retest", retesting("08:50:00", 100, 0)),
+    ("PUT", "/loads/T1/volume", correcting(20_000)),
     ("POST", "/loads/T1/place", placing(8000, "09:00:00")),
     ("POST", "/loads/T2/reject", `{"note":"Segregated"}`),
     ("PUT", "/order", `{"ordered_l":1}`),
@@ -59,6 +60,7 @@ test "someone who has left a crew can't tell what happens to its pour" {
   (method, route, body) = each(
     ("POST", "/loads", truck("T2", 12_000)),
     ("POST", "/loads/T1/retest", retesting("08:50:00", 100, 0)),
+    ("PUT", "/loads/T1/volume", correcting(800)),
     ("POST", "/loads/T1/place", placing(7500, "09:00:00")),
     ("POST", "/loads/T1/reject", `{"note":"Segregated"}`),
     ("PUT", "/order", `{"ordered_l":8000}`),
