@@ -39,3 +39,7 @@ with Service() as service:
     # A retest isn't another load, so it works on a full service.
     path = f"/pours/400/loads/{truck(1)['ticket']}/retest"
     assert service.expect(201, "hand0", "POST", path, retest(0, 51))["reasons"] == ["water"]
+
+    # Nor is a correction.
+    path = f"/pours/400/loads/{truck(2)['ticket']}/volume"
+    assert service.expect(200, "hand0", "PUT", path, {"volume_l": 20_000})["logged_volume_l"] == 1000

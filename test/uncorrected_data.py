@@ -1,0 +1,45 @@
+#!/usr/bin/env python3
+"""Opens a DATA folder that the last build without corrections wrote, and corrects its loads."""
+import os
+
+from support.service import Service, truck
+
+ARCHIVE = os.path.join(os.path.dirname(__file__), "support", "data_before_corrections.tar.xz")
+
+# Its one pour of 10,000 litres has these loads of 1,000. `watered` has 40 of the 50 it's allowed.
+SAVED = [
+    ("accepted", "accepted"),
+    ("watered", "accepted"),
+    ("stiff", "rejected"),
+    ("placed", "placed"),
+    ("manual", "rejected"),
+]
+
+with Service(ARCHIVE) as service:
+    def get(path):
+        return service.expect(200, "owner0", "GET", path)
+
+    def send(status, ticket, volume_l):
+        path = f"/pours/1/loads/{ticket}/volume"
+        return service.expect(status, "hand0", "PUT", path, {"volume_l": volume_l})
+
+    pour, loads = get("/pours/1"), get("/pours/1/loads")["loads"]
+    assert (pour["outstanding_l"], pour["on_site_l"], pour["returned_l"]) == (5000, 2000, 100)
+    assert [(load["ticket"], load["state"]) for load in loads] == SAVED
+    for load in loads:
+        assert (load["volume_l"], load["logged_volume_l"], load["corrected_by"]) == (1000, 1000, None)
+
+    assert send(409, "accepted", 6001) == {"error": "over_order"}
+    assert send(409, "watered", 799) == {"error": "over_allowance"}
+    for ticket in ["stiff", "placed", "manual"]:
+        assert send(409, ticket, 900) == {"error": "already_settled"}
+    for load, volume_l in zip(loads, [6000, 800]):
+        load.update(volume_l=volume_l, corrected_by="hand0")
+        assert send(200, load["ticket"], volume_l) == load
+
+    service.kill()
+    service.start()
+    assert get("/pours/1/loads")["loads"] == loads
+    assert get("/pours/1") == {**pour, "outstanding_l": 200, "on_site_l": 6800}
+    as_logged = {**truck(0), "ticket": "accepted"}
+    assert service.expect(200, "hand0", "POST", "/pours/1/loads", as_logged) == loads[0]
