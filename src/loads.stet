@@ -163,6 +163,25 @@ pub type CorrectionRefusal = already_settled | over_order | over_allowance
 // Returns the load at this volume, or none if that is the volume it already has. `outstanding_l`
 // is its pour's.
 pub fn correct(plan: Plan, load: Load, correction: Correction, outstanding_l: Int) -> Load? {
+  // R20
+  spec is_open = load.fate is :accepted
+  spec increase_l = correction.volume_l - load.volume_l()
+  spec has_room = increase_l == 0 or increase_l <= outstanding_l
+  spec holds_its_water = load.retests.sum(it => it.sample.water_l) * 1000
+    <= plan.max_water_l_per_m3 * correction.volume_l
+  claim succeeds == (is_open and has_room and (increase_l == 0 or holds_its_water))
+  claim (fails CorrectionRefusal.already_settled) == not is_open
+  claim (fails CorrectionRefusal.over_order) == (is_open and not has_room)
+
+  // R19: the volume is the one that was sent, and the rest of the record stands.
+  claim if succeeds { (result is none) == (increase_l == 0) }
+  claim if succeeds and result is some(corrected) {
+    corrected.correction == some(correction)
+      and corrected.on_site_l() == correction.volume_l
+      and corrected.delivery == load.delivery
+      and corrected.retests == load.retests
+  }
+
   volume_l = correction.volume_l
   if load.fate is not :accepted { fail CorrectionRefusal.already_settled }
   if volume_l == load.volume_l() { return none }

@@ -107,8 +107,8 @@ pub State is saved_state.Stored {
       }
     })
 
-    kept_is_sound = tx.keeps_rule("only concrete within the plan is accepted or placed", is_sound)
-    proved require kept_is_sound
+    // A correction doesn't run the gate, so this is proved below, from the load having passed it.
+    tx.guard_rule("only concrete within the plan is accepted or placed", is_sound)
 
     is_fair = entries.all_changes(before.entries, (_, old_entry, new_entry) => {
       now = new_entry else return true
@@ -141,6 +141,7 @@ pub State is saved_state.Stored {
       proved require if before.is_valid() { after.is_within_orders() }
       proved require if before.is_valid() { after.has_true_tallies() }
       proved require if before.is_valid() { after.has_sound_loads() }
+      proved require if before.is_valid() { is_sound }
     }
   }
 }

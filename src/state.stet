@@ -218,6 +218,10 @@ pub fn State.retest(edit self, caller: Str, serial: Int, sample: Sample) -> Logg
 }
 
 pub fn State.correct(edit self, caller: Str, serial: Int, volume_l: Volume) -> Entry {
+  // R19 and R20: the volume that was sent is stored, and sending it again changes nothing.
+  claim if succeeds { @has_volume(serial, volume_l) }
+  claim if (old self).has_volume(serial, volume_l) { identical(self, old self) }
+
   entry = @entry(serial)
   pour = @open_pour(entry.pour_id)
   correction = Correction { volume_l, corrected_by: caller }

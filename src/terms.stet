@@ -21,6 +21,10 @@ spec fn State.has_retest(self, serial: Int, sample: Sample) -> Bool {
     and any stored in entry.load.retests { stored.sample == sample }
 }
 
+spec fn State.has_volume(self, serial: Int, volume_l: Int) -> Bool {
+  @entries.row(serial) is some(entry) and volume_of(entry.load) == volume_l
+}
+
 // The limits of SPEC.md, written out so that they don't come from `Quotas`.
 pub spec fn State.has_room_for_pour(self, owner: Str) -> Bool {
   @pours.rows_with(it => it.owner, owner).size() < 10_000 and @pours.contents().size() < 100_000
