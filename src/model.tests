@@ -544,6 +544,28 @@ test "the server agrees with the model on a load that is corrected often" (
   })
 }
 
+// Only a load of 40 litres may take water, and random steps seldom correct one that has.
+test "the server agrees with the model where a correction meets water or a full order"
+    with scenarios {
+  (logged_l, corrected_l) = each((4, 40), (40, 4), (40, 40))
+  (mix, water_l) = (each(Mix.all), each(0..=2))
+  with_model(model => {
+    model.play([(:ann, :create(mix, 120, [:bob]))])
+    day: List<Action> = [
+      :log(:first, logged_l, :early, :middling),
+      :log(:second, 40, :early, :middling),
+      :log(:third, 40, :early, :stiffest),
+      :correct(:first, corrected_l),
+      :retest(:first, :last_for_wall, :middling, water_l),
+      :correct(:first, 3),
+      :correct(:first, 40),
+      :place(:first, 4, :last_for_wall),
+    ]
+
+    for action in day { model.play([(:bob, :on(3, action)), (:ann, :on(3, :show))]) }
+  })
+}
+
 // Random steps are often refused, so this makes sure that each change is tried on each pour.
 test "each pour goes from its first load to its close by its own plan" with scenarios {
   with_model(model => {
