@@ -15,6 +15,7 @@ and is the first item for the owner below.
   in 0.2 s. Of 10,020 pours that one owner asked for, 16 at a time, just 10,000 were created.
 - Both kinds of old data, DATA behind a link, DATA removed or replaced while in use (503), a second
   copy on the same DATA (refused), and each of its files cut, emptied, altered or removed.
+- slow/full_service.py, with 100,000 pours and 2,000,000 loads. It passed, and restarted in 11 s.
 - Not tried: full memory, or a full disk.
 
 ### For the owner to decide
@@ -22,9 +23,9 @@ Each of these was seen. 2 to 6 follow SPEC.md, and use a plan with a slump of 75
 10 litres of water per m³.
 
 1. **A data file that is cut short after a kill can lose answered changes with no warning at all.**
-   Create 600 pours, kill the service, cut `state.1` at the end of a line three quarters of the way
-   through, and start it. 155 pours were gone, and the next one got id 446 again. NOTES.md says that
-   the log tells of this, but it does so only if the cut is inside a line. It takes outside damage,
+   Create 600 pours, kill the service, cut `state.1` exactly between two saved changes (here at byte
+   44,584), and start it. 155 pours were gone, and the next one got id 446 again. NOTES.md says that
+   the log tells of this, but it does so only if the cut is inside a change. It takes outside damage,
    such as a bad copy, and after a clean stop a cut that loses a change is refused. Is that enough?
    If so, NOTES.md shouldn't promise the log line.
 2. **A mistyped volume can still condemn a good truck.** Log an 8,000-litre truck as 800, with a slump
