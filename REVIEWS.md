@@ -46,3 +46,47 @@ Each of these was seen. 2 to 6 follow SPEC.md, and use a plan with a slump of 75
 
 Already decided, and still so: after three good retests, a fourth with a slump of 300 and 900 litres of
 water is `limit_reached`, and the load can be placed.
+
+## 2027-01-06, at 4118168 (a second look, at the same code)
+**No bug was found.** This review went where the one above didn't.
+
+### What was tried, on the built program
+- Full memory, with STET_MEMORY at 64 and 256 MB. Changes got 507 and long logs 503, as README.md
+  says. It restarted while full, and with more memory it had just the changes that it had answered.
+- A full or failing disk, by a limit on file size and by injected errors in writes and syncs, with one
+  sync of 35 s. No answered change was lost, no refused one was saved, and the totals matched the loads.
+- 83,000 crew changes on 3,000 pours, with 12 kills as DATA was being rewritten. After each kill, every
+  page of 15 callers was right.
+- Upgrading from both older builds and going back, after a kill and after a stop. An older build
+  refused just the data that README.md says it does, and left it unharmed.
+- Every Unicode character in a note, raw and escaped. Every date from 1999 to 2100, real or not, at the
+  age limit across midnight. 20,000 good and bad bodies, nested up to 400 deep, against another parser.
+- Odd names and long tokens in TOKENS, and 4,000 callers. HTTP/1.0, upgrades, half-closed connections,
+  and conditional or doubled headers. A caller who was taken off the crew halfway through a body (404).
+- 100 readers who stall on a long log, 800 unfinished requests from strangers, and a standard error
+  that is full or never read. None held up another caller.
+- Not tried: a disk that is really full, or a real power cut.
+
+### For the owner to decide
+Each of these was seen, and none breaks SPEC.md. The plan is as above, with a limit of 90 minutes. Each
+truck has 8,000 litres, so 80 of water are allowed, and was batched at 08:00 and tested at 08:40.
+
+1. **Retests that arrive out of order let an over-watered load be placed.** Log a slump of 60. Bob's
+   retest of 08:55 (slump 100, water 50) arrives first, and passes. Ann's of 08:50 (slump 70, water 60)
+   is then `before_test` and leaves no mark. The load is placed with 110 litres in it and 50 on record.
+   In the right order it's rejected for `water`. A retest with the same time as the test before it is
+   dropped too, even with 500 litres. Should such water count, or do the crew reject the load by hand?
+2. **A late retry of a crew change lets someone back in.** Ann sets the crew to Bob and Cat, then to Cat
+   alone, and then the first request arrives again. Bob can log loads once more.
+3. **A retried creation makes a second pour,** even with the same `Idempotency-Key`, which NOTES.md says
+   is ignored. The crew can use both, and one ticket was accepted in each, so a truck can count twice.
+4. **A mistyped time condemns a good truck.** Type April for May in `batched_at`, and it's rejected for
+   `age`. Logging it rightly is `ticket_conflict`, and a retest is `already_settled`. Under a made-up
+   ticket it passes, but the log then has 16,000 litres for a bill of 8,000.
+5. **Concrete that went in late can't be recorded truthfully.** A finish of 09:31 is `too_old`, and the
+   pour can't close until the load is settled. The crew must reject concrete that is in the slab, or
+   send a false 09:30, which is taken and leaves no sign on the load of the first try.
+6. **A copy of DATA that is made while the service runs may not open.** Copy `state.0`, let the service
+   rewrite its files (here after a few thousand crew changes), and then copy the rest. Two of three
+   such copies were refused as damaged, though 40 quick ones all opened. README.md says to back up, but
+   not how. Should it say to stop the service first?
