@@ -241,6 +241,28 @@ test "a retest from before the load was batched is too early, and not invalid" {
   })
 }
 
+test "the water of a retest that arrives late counts, and can reject a load that had passed" {
+  with_server(() => {
+    (ann, bob, path) = (client("ann"), client("bob"), "/pours/1/loads/T1/retest")
+    _ = ann.post("/pours", changed(slab, `"max_water_l_per_m3":10`))
+    _ = bob.post("/pours/1/loads", changed(truck("T1", 8000), `"slump_mm":60`))
+    (earlier, later) = (retesting("08:50:00", 70, 60), retesting("08:55:00", 100, 50))
+    expect_reply(bob.post(path, later), 201, `"state":"accepted"`)
+
+    failed = changed(earlier, `"tested_by":"ann","reasons":["slump_low","water"]`)
+    passed = changed(later, `"tested_by":"bob","reasons":[]`)
+    expect_reply(
+      ann.post(path, earlier),
+      201,
+      `"state":"rejected","reasons":["water"],"settled_by":"ann",`
+        + "\"retests\":[{failed},{passed}]",
+    )
+    expect_reply(ann.get("/pours/1"), 200, `"on_site_l":0,"rejected_l":8000`)
+    expect outcome(bob.post("/pours/1/loads/T1/place", placing(8000, "09:00:00")))
+      == "409 already_settled"
+  })
+}
+
 test "the owner moves the order up or down, as far as what was delivered" {
   with_server(() => {
     (ann, path) = (client("ann"), "/pours/1/order")
