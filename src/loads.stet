@@ -121,19 +121,29 @@ pub type RetestRefusal = already_settled | before_test | limit_reached
 pub fn retest(plan: Plan, load: Load, sample: Sample, tested_by: Str) -> Load {
   // R15
   spec is_open = load.fate is :accepted | :failed_gate([:slump_low]) | :failed_gate([:slump_high])
-  spec is_later =
-    sample.tested_at > (load.retests.last()?.sample.tested_at else load.delivery.tested_at)
-  claim succeeds == (is_open and is_later and load.retests.size < 3)
+  spec has_own_time = sample.tested_at > load.delivery.tested_at
+    and load.retests.all(it => it.sample.tested_at != sample.tested_at)
+  claim succeeds == (is_open and has_own_time and load.retests.size < 3)
   claim (fails RetestRefusal.already_settled) == not is_open
-  claim (fails RetestRefusal.before_test) == (is_open and not is_later)
+  claim (fails RetestRefusal.before_test) == (is_open and not has_own_time)
 
   // R16
-  claim if succeeds {
+  spec is_latest = load.retests.all(it => it.sample.tested_at < sample.tested_at)
+  spec water_l = load.retests.sum(it => it.sample.water_l) + sample.water_l
+  spec holds_its_water = water_l * 1000 <= plan.max_water_l_per_m3 * load.volume_l()
+  claim if succeeds and is_latest {
     (result.fate is :accepted)
       == (sample.tested_at - load.delivery.batched_at <= plan.max_age_min * 60
         and plan.slump_min_mm <= sample.slump_mm <= plan.slump_max_mm
-        and (load.retests.sum(it => it.sample.water_l) + sample.water_l) * 1000
-          <= plan.max_water_l_per_m3 * load.volume_l())
+        and holds_its_water)
+  }
+
+  claim if succeeds and not is_latest and holds_its_water { result.fate == load.fate }
+
+  // Whenever it arrives, its water counts once, and too much of that rejects the load.
+  claim if succeeds { result.retests.sum(it => it.sample.water_l) == water_l }
+  claim if succeeds and not holds_its_water {
+    result.fate is :failed_gate(reasons) and reasons.last() == some(Reason.water)
   }
 
   // The record gains what the crew reported, and loses nothing.
@@ -141,8 +151,7 @@ pub fn retest(plan: Plan, load: Load, sample: Sample, tested_by: Str) -> Load {
     result.delivery == load.delivery
       and result.correction == load.correction
       and result.retests.size == load.retests.size + 1
-      and result.retests[..load.retests.size] == load.retests
-      and result.retests[load.retests.size].sample == sample
+      and result.retests.filter(it => it.sample != sample) == load.retests
   }
 
   if not load.may_be_retested() { fail RetestRefusal.already_settled }

@@ -62,6 +62,38 @@ test "the water of every retest counts, even of one that failed" {
     == [[:slump_low], [], [:water]]
 }
 
+// These are near enough to the plan's limits that a load often passes, and often fails.
+type NearSlump = Int where 65 <= it <= 135
+type MinutesLater = Int where 1 <= it <= 55
+type SomeWater = Int where 0 <= it <= 55
+data Reading { minutes: MinutesLater, slump_mm: NearSlump, water_l: SomeWater }
+
+// This judges by what the crew sent, and not by what was stored.
+test "in whatever order retests arrive, a load passes by the latest and by all their water" (
+  first_mm: NearSlump,
+  arrivals: [Reading; 3],
+) {
+  var load = truck(first_mm), sent = List<Reading>()
+  for reading in arrivals {
+    if sent.any(it => it.minutes == reading.minutes) { continue }
+    sent.push(reading)
+    load = retested(
+      load,
+      tested + reading.minutes * 60,
+      reading.slump_mm,
+      reading.water_l,
+    ) catch _ {
+      load
+    }
+
+    latest = sent.max_by(it => it.minutes) else panic("one was just sent")
+    expect (load.fate is :accepted)
+      == (latest.minutes <= 50
+        and 75 <= latest.slump_mm <= 125
+        and sent.sum(it => it.water_l) <= 80)
+  }
+}
+
 test "the allowance isn't rounded up, and is nothing by default" {
   small = arrive(plan, Delivery { ..truck(100).delivery, volume_l: 199 })
   expect retested(small, limit, 100, 1).fate == :accepted

@@ -352,12 +352,16 @@ fn Pour.retest(
     return refusal(409, "already_settled")
   }
 
-  if tested_at <= load.latest_test() { return refusal(409, "before_test") }
+  if tested_at <= load.tested_at or load.retests.any(it => it.tested_at == tested_at) {
+    return refusal(409, "before_test")
+  }
+
   if load.retests.size == 3 { return refusal(409, "limit_reached") }
 
-  load.reasons = @mix.reasons(tested, slump)
+  is_late = tested_at < load.latest_test()
+  var reasons = @mix.reasons(tested, slump)
   if (load.retests.sum(it => it.water_l) + water_l) * 1000 > @mix.max_water * load.volume_l {
-    load.reasons.push("water")
+    reasons.push("water")
   }
 
   load.retests.push(Retest {
@@ -365,9 +369,14 @@ fn Pour.retest(
     slump_mm: slump.mm,
     water_l,
     tested_by: caller.name,
-    reasons: load.reasons,
+    reasons,
   })
 
+  load.retests.sort_by(it => it.tested_at[..])
+  if is_late and not reasons.has("water") { return answer_with(201, json.encode(load)) }
+
+  load.reasons = load.retests[load.retests.size - 1].reasons
+  if is_late { load.reasons.push("water") }
   load.state = if load.reasons.is_empty() { "accepted" } else { "rejected" }
   load.settled_by = if load.reasons.is_empty() { none } else { "{caller}" }
   answer_with(201, json.encode(load))
@@ -499,6 +508,30 @@ test "the server agrees with the model on loads that are retested often" (
     for round, tested in TimeOfDay.all[1..] {
       for i, turn in turns[round] {
         retest = Action.retest(Ticket.all[i], tested, turn.slump, turn.water_l)
+        model.play([(turn.caller, :on(3, retest)), (:ann, :on(3, :show))])
+        if turn.then is some(action) { model.play([(turn.caller, :on(3, action))]) }
+      }
+    }
+
+    kill()
+    start([])
+    model.play(every_read())
+  })
+}
+
+// Here each load's four retests arrive in an order of its own, so that some of them are late.
+test "the server agrees with the model on retests that arrive out of order" (
+  mix: Mix,
+  turns: [[Turn; 4]; 3],
+) with scenarios {
+  set_time_limit(120s)
+  with_model(model => {
+    model.play([(:ann, :create(mix, 120, [:bob, :cat]))])
+    for i, order in [[3, 1, 2, 4], [2, 1, 4, 3], [3, 2, 1, 4]] {
+      ticket = Ticket.all[i]
+      model.play([(:bob, :on(3, :log(ticket, 40, :early, :stiffest)))])
+      for arrival, turn in turns[i] {
+        retest = Action.retest(ticket, TimeOfDay.all[order[arrival]], turn.slump, turn.water_l)
         model.play([(turn.caller, :on(3, retest)), (:ann, :on(3, :show))])
         if turn.then is some(action) { model.play([(turn.caller, :on(3, action))]) }
       }
