@@ -16,7 +16,8 @@
 2. Every litre that I ordered is in exactly one of my pour's totals, and they agree with its loads,
    after any correction too.
 3. No truck or correction takes a pour over its order, and no ticket is counted twice. A retested
-   truck and its water count once, even when requests race or are retried after a crash.
+   truck counts once, and so does every stored retest's water, in whatever order the retests arrived,
+   even when requests race or are retried after a crash.
 4. The record stands: nothing is deleted, a plan never changes, no test is ever changed or lost, and a
    closed pour changes only its crew. A settled load is final, except that one which was rejected for
    slump alone can be retested, and so come back. The volume that a load was first logged with is

@@ -173,12 +173,8 @@ test "two retests that arrive together can't both use the allowance" {
       ("ann", "POST", retest_path, retesting("08:50:00", 100, 50)),
       ("bob", "POST", retest_path, retesting("08:55:00", 100, 50)),
     ])
-    expect (outcomes, retest_count(), total("on_site_l"), total("rejected_l"))
-      == if outcomes[0] == "201" {
-        (["201", "201"], 2, 0, 8000)
-      } else {
-        (["409 before_test", "201"], 1, 8000, 0)
-      }
+    expect outcomes == ["201", "201"]
+    expect (retest_count(), total("on_site_l"), total("rejected_l")) == (2, 0, 8000)
   })
 }
 
@@ -273,6 +269,7 @@ const changes: List<(Caller, Step)> = [
   (:bob, :on(1, :log(:second, 4, :early, :stiffest))),
   (:cat, :on(2, :retest(:third, :last_for_wall, :middling, 0))),
   (:ann, :on(1, :retest(:first, :last_for_slab, :middling, 1))),
+  (:bob, :on(1, :retest(:first, :late_for_wall, :stiffest, 0))),
   (:ann, :on(1, :correct(:first, 4))),
   (:bob, :on(1, :correct(:first, 1))),
   (:bob, :on(1, :place(:first, 2, :last_for_slab))),

@@ -21,7 +21,7 @@ pub data Retest { sample: Sample, tested_by: Text, reasons: List<Reason> }
 
 const max_retests = 3
 
-// The oldest is first.
+// They are in the order of their times, which needn't be the order in which they arrived.
 pub type Retests = List<Retest> where it.size <= max_retests
 
 pub data Placement { placed_l: Volume, finished_at: Time }
@@ -84,6 +84,11 @@ pub fn Load.has_retest(self, sample: Sample) -> Bool {
 }
 
 fn Load.water_l(self) -> Int { @retests.sum(earlier => earlier.sample.water_l) }
+
+// A new latest test is a new verdict, even if it says the same.
+pub fn Load.has_verdict_of(self, earlier: Load) -> Bool {
+  @fate == earlier.fate and @last_tested_at() == earlier.last_tested_at()
+}
 
 fn Load.may_be_retested(self) -> Bool {
   match @fate {
@@ -155,16 +160,30 @@ pub fn retest(plan: Plan, load: Load, sample: Sample, tested_by: Str) -> Load {
   }
 
   if not load.may_be_retested() { fail RetestRefusal.already_settled }
-  if sample.tested_at <= load.last_tested_at() { fail RetestRefusal.before_test }
-  if load.retests.size >= max_retests { fail RetestRefusal.limit_reached }
-
-  var reasons = gate(plan, load.delivery.batched_at, sample.tested_at, sample.slump_mm)
-  if is_over_allowance(plan, load.volume_l(), load.water_l() + sample.water_l) {
-    reasons.push(:water)
+  if sample.tested_at <= load.delivery.tested_at
+      or load.retests.any(it => it.sample.tested_at == sample.tested_at) {
+    fail RetestRefusal.before_test
   }
 
-  retests = load.retests + [Retest { sample, tested_by, reasons }]
-  Load { ..load, fate: fate_for(reasons), retests }
+  if load.retests.size >= max_retests { fail RetestRefusal.limit_reached }
+
+  is_over_watered = is_over_allowance(plan, load.volume_l(), load.water_l() + sample.water_l)
+  reasons = reasons_for(plan, load, sample, is_over_watered)
+  first_later = load.retests.find_where(it => it.sample.tested_at > sample.tested_at)
+  var retests: List<Retest> = copy load.retests
+  retests.insert(first_later else retests.size, Retest { sample, tested_by, reasons })
+
+  // A later test has overtaken this one's slump, but its water is still in the truck.
+  if first_later is not none and not is_over_watered { return Load { ..load, retests } }
+
+  latest = retests[retests.size - 1].sample
+  Load { ..load, fate: fate_for(reasons_for(plan, load, latest, is_over_watered)), retests }
+}
+
+fn reasons_for(plan: Plan, load: Load, sample: Sample, is_over_watered: Bool) -> List<Reason> {
+  var reasons = gate(plan, load.delivery.batched_at, sample.tested_at, sample.slump_mm)
+  if is_over_watered { reasons.push(:water) }
+  reasons
 }
 
 pub type CorrectionRefusal = already_settled | over_order | over_allowance

@@ -120,17 +120,33 @@ test "a load that is placed, or rejected for anything but slump alone, can't be 
   }
 }
 
-test "a retest comes after the latest test, and that outranks the limit of three" {
+test "a retest needs its own time, after the first test, and that outranks the limit of three" {
   var load = truck(each(74, 100))
   for minutes in 0..=3 {
     latest = tested + minutes * 60
     if minutes > 0 { load = retested(load, latest, load.delivery.slump_mm, 0) }
-    for at in [batched - 1, latest - 1, latest] {
+    for at in [batched - 1, tested - 1] + List.filled_by(minutes + 1, i => tested + i * 60) {
       expect retested(load, at, 100, 0) fails :before_test
     }
   }
 
-  expect retested(load, limit, 100, 0) fails :limit_reached
+  expect retested(load, each(tested + 1, limit), 100, 0) fails :limit_reached
+}
+
+test "a late retest is stored by its time, and its own slump leaves the verdict alone" {
+  (slump_mm, reasons): (Slump, List<Reason>) = each((74, [:slump_low]), (100, []))
+  was = retested(retested(truck(60), tested + 1, 70, 30), limit, each(74, 100, 126), 30)
+  sample = Sample { tested_at: each(tested + 2, limit - 1), slump_mm, water_l: 20 }
+  late = Retest { sample, tested_by: "ann", reasons }
+  expect retest(plan, was, sample, "ann")
+    == Load { ..was, retests: [was.retests[0], late, was.retests[1]] }
+}
+
+test "too much water in a late retest rejects the load with its latest test's reasons" {
+  (slump_mm, reasons): (Slump, List<Reason>) = each((126, [:slump_high]), (100, []))
+  load = retested(retested(truck(60), limit, slump_mm, 50), tested + 1, 70, 31)
+  expect load.fate == :failed_gate(reasons + [:water])
+  expect load.retests.map(it => it.reasons) == [[:slump_low, :water], reasons]
 }
 
 test "a retested load is placed from its latest test on, and settling it keeps its retests" {

@@ -60,9 +60,16 @@ pub State is saved_state.Stored {
       now.load.retests == was.load.retests or adds_one_retest(was.load, now.load)
     })
 
-    kept_tests_stand =
-      tx.keeps_rule("retests are only added, in order, with their verdicts", tests_stand)
+    kept_tests_stand = tx.keeps_rule("retests are only added, with their verdicts", tests_stand)
     proved require kept_tests_stand
+
+    in_time_order = entries.all_changes(before.entries, (_, old_entry, new_entry) => {
+      now = new_entry else return true
+      (old_entry is some(was) and now.load.retests == was.load.retests) or is_in_order(now.load)
+    })
+
+    // This is proved below, from the load's tests having been in order.
+    tx.guard_rule("a load's tests are in the order of their times", in_time_order)
 
     volumes_stand = entries.all_changes(before.entries, (_, old_entry, new_entry) => {
       now = new_entry else return true
@@ -79,12 +86,16 @@ pub State is saved_state.Stored {
     by_members = entries.all_changes(before.entries, (_, old_entry, new_entry) => {
       now = new_entry else return true
       pour = before.pours.get(now.pour_id) else return false
-      is_retested = old_entry is some(was) and now.load.retests.size > was.load.retests.size
-      pour.status is :open
-        and (pour.owner == user or pour.crew.has(user))
-        and (old_entry is not none or now.logged_by == user)
-        and (now.settled_by is none or now.settled_by == user)
-        and (not is_retested or now.load.retests.last()?.tested_by == user)
+      if pour.status is :closed or not (pour.owner == user or pour.crew.has(user)) { return false }
+
+      is_settled_by_user = now.settled_by is none or now.settled_by == user
+      was = old_entry else return now.logged_by == user and is_settled_by_user
+      now.load.retests.all(it => was.load.retests.has(it) or it.tested_by == user)
+        and if keeps_verdict(was.load, now.load) {
+          now.settled_by == was.settled_by
+        } else {
+          is_settled_by_user
+        }
     })
 
     kept_by_members =
@@ -113,14 +124,13 @@ pub State is saved_state.Stored {
     is_fair = entries.all_changes(before.entries, (_, old_entry, new_entry) => {
       now = new_entry else return true
       pour = before.pours.get(now.pour_id) else return false
-      (plan, latest) = (pour.plan, latest_test(now.load))
-      deadline = now.load.delivery.batched_at + plan.max_age_min * 60
+      if old_entry is some(was) and keeps_verdict(was.load, now.load) {
+        return failed_on_water(now.load) == is_over_allowance(pour.plan, now.load)
+      }
+
       match now.load.fate {
-        :failed_gate(reasons) => not reasons.is_empty()
-          and reasons.has(:age) == (latest.tested_at > deadline)
-          and reasons.has(:slump_low) == (latest.slump_mm < plan.slump_min_mm)
-          and reasons.has(:slump_high) == (latest.slump_mm > plan.slump_max_mm)
-          and reasons.has(:water) == is_over_allowance(plan, now.load)
+        :failed_gate(reasons) =>
+          not reasons.is_empty() and are_true(reasons, pour.plan, now.load, latest_test(now.load))
         :rejected_by_hand(_) => old_entry is some(was) and was.load.fate is :accepted
         :accepted | :placed(_) => true
       }
@@ -128,6 +138,18 @@ pub State is saved_state.Stored {
 
     kept_is_fair = tx.keeps_rule("a load is rejected only for its true reasons", is_fair)
     proved require kept_is_fair
+
+    tests_are_fair = entries.all_changes(before.entries, (_, old_entry, new_entry) => {
+      now = new_entry else return true
+      was = old_entry else return true
+      pour = before.pours.get(now.pour_id) else return false
+      now.load.retests.all(it => {
+        was.load.retests.has(it) or are_true(it.reasons, pour.plan, now.load, it.sample)
+      })
+    })
+
+    kept_tests_are_fair = tx.keeps_rule("a retest is stored with its true reasons", tests_are_fair)
+    proved require kept_tests_are_fair
 
     adds_up = moves_in_step(before, after, load => load.on_site_l(), tally => tally.on_site_l)
       and moves_in_step(before, after, load => load.placed_l(), tally => tally.placed_l)
@@ -141,7 +163,9 @@ pub State is saved_state.Stored {
       proved require if before.is_valid() { after.is_within_orders() }
       proved require if before.is_valid() { after.has_true_tallies() }
       proved require if before.is_valid() { after.has_sound_loads() }
+      proved require if before.is_valid() { after.has_ordered_tests() }
       proved require if before.is_valid() { is_sound }
+      proved require if before.is_valid() { in_time_order }
     }
   }
 }
@@ -162,16 +186,42 @@ fn failed_on_slump_alone(load: Load) -> Bool {
   load.fate is :failed_gate([:slump_low | :slump_high])
 }
 
-// Each retest is later than the one before it, so none can be stored twice.
+fn failed_on_water(load: Load) -> Bool {
+  load.fate is :failed_gate(reasons) and reasons.has(:water)
+}
+
+// Returns whether these are just the reasons that hold of this test, and of all the load's water.
+fn are_true(reasons: [Reason], plan: Plan, load: Load, sample: Sample) -> Bool {
+  reasons.has(:age) == (sample.tested_at > load.delivery.batched_at + plan.max_age_min * 60)
+    and reasons.has(:slump_low) == (sample.slump_mm < plan.slump_min_mm)
+    and reasons.has(:slump_high) == (sample.slump_mm > plan.slump_max_mm)
+    and reasons.has(:water) == is_over_allowance(plan, load)
+}
+
+fn keeps_verdict(was: Load, now: Load) -> Bool {
+  now.fate == was.fate and latest_test(now) == latest_test(was)
+}
+
+// Each test is later than the one before it, so none can be stored twice.
+fn is_in_order(load: Load) -> Bool {
+  every i in 0..load.retests.size {
+    before = if i == 0 { load.delivery.tested_at } else { load.retests[i - 1].sample.tested_at }
+    before < load.retests[i].sample.tested_at
+  }
+}
+
 fn adds_one_retest(was: Load, now: Load) -> Bool {
-  added = now.retests.last() else return false
-  now.retests[..now.retests.size - 1] == was.retests
-    and added.sample.tested_at > latest_test(was).tested_at
-    and match now.fate {
-      :accepted => added.reasons.is_empty()
-      :failed_gate(reasons) => added.reasons == reasons
-      :placed(_) | :rejected_by_hand(_) => false
-    }
+  latest = now.retests.last() else return false
+  if now.retests.size != was.retests.size + 1 { return false }
+  if not was.retests.all(kept => now.retests.has(kept)) { return false }
+
+  // One that is late can change the verdict only by its water.
+  if was.retests.has(latest) { return now.fate == was.fate or failed_on_water(now) }
+  match now.fate {
+    :accepted => latest.reasons.is_empty()
+    :failed_gate(reasons) => latest.reasons == reasons
+    :placed(_) | :rejected_by_hand(_) => false
+  }
 }
 
 fn only_corrects(user: Str, was: Load, now: Load) -> Bool {

@@ -6,7 +6,7 @@ import server/store
 import ./loads {
   Correction, Delivery, Entry, Load, Note, Placement, Sample, Ticket, Volume, arrive,
 }
-import ./plans { Plan }
+import ./plans { Plan, Reason }
 import ./pours { Action, Crew, Pour, may }
 import ./refusals { Refusal }
 import ./totals { OrderLitres, Tally }
@@ -278,7 +278,14 @@ fn State.update_load(edit self, caller: Str, serial: Int, load: Load) -> Entry {
   pour = @pour(was.pour_id)
   others = pour.tally.minus(was.load) else panic("a pour's tally has its loads")
 
-  settled_by: Text? = if load.fate is :accepted { none } else { caller }
+  settled_by: Text? = if load.has_verdict_of(was.load) {
+    was.settled_by
+  } else if load.fate is :accepted {
+    none
+  } else {
+    caller
+  }
+
   entry = Entry { ..was, load, settled_by }
   @entries.put(serial, entry)
   @pours.put(entry.pour_id, Pour { ..pour, tally: others.plus(load) })

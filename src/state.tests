@@ -1,5 +1,5 @@
 import ./loads { Retest }
-import ./plans { Reason, Slump }
+import ./plans { Slump }
 
 fn pour_of(owner: Str) -> Pour {
   plan = Plan { max_age_min: 90, slump_min_mm: 75, slump_max_mm: 125 }
@@ -73,6 +73,17 @@ test "a retest moves its load's litres, and needs no room in the order or the li
   expect state.retest("bob", 1, sample_of(3, 130)).entry.settled_by == "bob"
   expect state.pour(id).tally == Tally { rejected_l: 20_000 }
   expect state.entries.size() == 1 and state.close(id).totals().rejected_l == 20_000
+}
+
+test "a late retest makes its caller `settled_by` only if its water rejects the load" {
+  var state = State {}
+  id = state.create(pour_of("ann"))
+  _ = state.log("bob", id, "A", delivery_of(100))
+  was = state.retest("bob", 1, sample_of(3, each(74, 100))).entry
+  expect state.retest("ann", 1, sample_of(2, 130)).entry.settled_by == was.settled_by
+  expect state.retest("ann", 1, Sample { ..sample_of(1, 100), water_l: 1 }).entry.settled_by
+    == "ann"
+  expect state.pour(id).tally == Tally { rejected_l: 100 }
 }
 
 test "a repeat of any stored retest changes nothing, and outranks a closed pour" {
@@ -286,16 +297,15 @@ test "the rules let a load come back only by a retest, and only from a failed sl
     .contains("a load stays")
 }
 
-test "the rules refuse to change, lose or repeat a retest, or to misreport its verdict" {
-  expect refusal_of_load(1, load => match each(0..6) {
+test "the rules refuse to change or lose a retest, or to misreport its verdict" {
+  expect refusal_of_load(1, load => match each(0..5) {
     0 => load.retests.clear()
     1 => load.retests[0].sample.slump_mm = 101
-    2 => load.forge_retest(sample_of(1, 100), [])
-    3 => {
+    2 => {
       load.retests[0].tested_by = "ann"
       load.forge_retest(sample_of(2, 100), [])
     }
-    4 => {
+    3 => {
       load.forge_retest(sample_of(2, 100), [:age])
       load.fate = :accepted
     }
@@ -304,6 +314,45 @@ test "the rules refuse to change, lose or repeat a retest, or to misreport its v
       load.fate = :failed_gate([:slump_low])
     }
   }).contains("retests are only added")
+}
+
+// Half a minute before the retests of `retested_site`.
+const late = Sample { tested_at: batched + 2430, slump_mm: 100, water_l: 0 }
+
+// Adds a retest before the others, and leaves the verdict alone.
+fn Load.forge_late(edit self, sample: Sample, reasons: List<Reason>, tested_by: Str = "bob") {
+  @retests.insert(0, Retest { sample, tested_by, reasons })
+}
+
+test "the rules refuse a retest that is repeated, or out of its place in time" {
+  expect refusal_of_load(each(1, 2), load => load.forge_late(late, [])) == ""
+  expect refusal_of_load(1, load => match each(0..4) {
+    0 => load.forge_retest(sample_of(1, 100), [])
+    1 => load.forge_retest(late, [])
+    2 => load.forge_late(sample_of(0, 100), [])
+    else => load.forge_late(sample_of(2, 100), [])
+  }).contains("order of their times")
+}
+
+test "the rules hold a late retest to its own reasons, its name, and all the load's water" {
+  watered = Sample { ..late, water_l: 1 }
+  expect refusal_of_load(1, load => load.forge_late(late, [:age])).contains("stored with its true")
+  expect refusal_of_load(1, load => load.forge_late(late, [], "ann")).contains("own names")
+  expect refusal_of_load(1, load => load.forge_late(watered, [:water])).contains("within the plan")
+  expect refusal_of_load(2, load => load.forge_late(watered, [:water])).contains("rejected only")
+  expect refusal_of_load(2, load => {
+    load.forge_late(late, [])
+    load.fate = :accepted
+  }).contains("retests are only added")
+}
+
+test "the rules keep `settled_by` for as long as the verdict stands" {
+  before = retested_site()
+  var after = copy before
+  _ = after.retest("ann", 2, late)
+  expect broken_rule(before, after, "ann") == ""
+  after.forge_entry(2, entry => { entry.settled_by = "ann" })
+  expect broken_rule(before, after, "ann").contains("own names")
 }
 
 test "the rules judge a load by its latest test and all its water, and refuse another's name" {

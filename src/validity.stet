@@ -4,7 +4,11 @@
 part of state
 
 pub spec fn State.is_valid(self) -> Bool {
-  @has_unique_tickets() and @is_within_orders() and @has_true_tallies() and @has_sound_loads()
+  @has_unique_tickets()
+    and @is_within_orders()
+    and @has_true_tallies()
+    and @has_sound_loads()
+    and @has_ordered_tests()
 }
 
 pub proof fn new_state_is_valid() { claim State {}.is_valid() }
@@ -57,6 +61,13 @@ spec fn is_fit_to_pour(plan: Plan, load: Load) -> Bool {
   tested_at - load.delivery.batched_at <= plan.max_age_min * 60
     and plan.slump_min_mm <= slump_mm <= plan.slump_max_mm
     and water_l * 1000 <= plan.max_water_l_per_m3 * volume_of(load)
+}
+
+// R15: so a load's last retest is its latest, and no retest's water is there twice.
+spec fn State.has_ordered_tests(self) -> Bool {
+  every serial: Int {
+    if @entries.row(serial) is some(entry) { is_in_order(entry.load) }
+  }
 }
 
 // What one load adds to the totals of the pour `id`.
