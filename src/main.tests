@@ -533,3 +533,35 @@ test "a correction that would leave a load with too much water is refused" {
     expect corrected.json_at("retests") == watered.json_at("retests")
   })
 }
+
+test "a load that failed on slump is corrected, and then has the allowance of its true volume" {
+  with_server(() => {
+    (ann, bob) = (client("ann"), client("bob"))
+    _ = ann.post("/pours", changed(slab, `"max_water_l_per_m3":10`))
+    _ = ann.post("/pours/1/loads", changed(truck("T1", 800), `"slump_mm":60`))
+    expect_reply(
+      bob.put("/pours/1/loads/T1/volume", correcting(8000)),
+      200,
+      `"state":"rejected","reasons":["slump_low"],"settled_by":"ann","volume_l":8000`,
+    )
+    expect_reply(ann.get("/pours/1"), 200, `"outstanding_l":12000,"rejected_l":8000`)
+
+    retested = bob.post("/pours/1/loads/T1/retest", retesting("08:50:00", 90, 40))
+    expect_reply(retested, 201, `"state":"accepted"`)
+  })
+}
+
+test "a placed load is corrected, and no longer shows returned concrete that never came" {
+  with_server(() => {
+    (ann, bob) = (client("ann"), client("bob"))
+    _ = ann.post("/pours", slab)
+    _ = ann.post("/pours/1/loads", truck("T1", 18_000))
+    _ = ann.post("/pours/1/loads/T1/place", placing(8000, "09:00:00"))
+    expect_reply(
+      bob.put("/pours/1/loads/T1/volume", correcting(8000)),
+      200,
+      `"state":"placed","settled_by":"ann","volume_l":8000,"placed_l":8000,"returned_l":0`,
+    )
+    expect_reply(ann.get("/pours/1"), 200, `"outstanding_l":12000,"placed_l":8000,"returned_l":0`)
+  })
+}
