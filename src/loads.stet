@@ -192,12 +192,19 @@ pub type CorrectionRefusal = already_settled | over_order | over_allowance
 // is its pour's.
 pub fn correct(plan: Plan, load: Load, correction: Correction, outstanding_l: Int) -> Load? {
   // R20
-  spec is_open = load.fate is :accepted
+  spec is_open = not (load.fate is :failed_gate(reasons) and reasons.has(:water))
   spec increase_l = correction.volume_l - load.volume_l()
   spec has_room = increase_l == 0 or increase_l <= outstanding_l
   spec holds_its_water = load.retests.sum(it => it.sample.water_l) * 1000
     <= plan.max_water_l_per_m3 * correction.volume_l
-  claim succeeds == (is_open and has_room and (increase_l == 0 or holds_its_water))
+  spec covers_placed = if load.fate is :placed(placement) {
+    placement.placed_l <= correction.volume_l
+  } else {
+    true
+  }
+
+  claim succeeds
+    == (is_open and has_room and covers_placed and (increase_l == 0 or holds_its_water))
   claim (fails CorrectionRefusal.already_settled) == not is_open
   claim (fails CorrectionRefusal.over_order) == (is_open and not has_room)
 
@@ -205,7 +212,8 @@ pub fn correct(plan: Plan, load: Load, correction: Correction, outstanding_l: In
   claim if succeeds { (result is none) == (increase_l == 0) }
   claim if succeeds and result is some(corrected) {
     corrected.correction == some(correction)
-      and corrected.on_site_l() == correction.volume_l
+      and corrected.volume_l() == correction.volume_l
+      and corrected.fate == load.fate
       and corrected.delivery == load.delivery
       and corrected.retests == load.retests
   }

@@ -200,6 +200,43 @@ test "a load that is placed, or rejected for any reason, can't be corrected" {
   }
 }
 
+// What may become of a truck before anyone sees that its volume was mistyped.
+type Event = retest(Reading) | place(Volume) | reject
+
+fn Load.after(self, event: Event) -> Load {
+  match event {
+    :retest(it) => retested(self, tested + it.minutes * 60, it.slump_mm, it.water_l) catch _ {
+      self
+    }
+    :place(placed_l) => place(plan, self, limit, placed_l).1
+    :reject => reject(self, "Segregated") else self
+  }
+}
+
+fn Load.litres(self) -> [Int; 4] { [@on_site_l(), @placed_l(), @rejected_l(), @returned_l()] }
+
+test "whatever has become of a mistyped load, correcting it makes it count as if typed rightly" (
+  typed_l: Volume,
+  true_l: Volume,
+  first_mm: NearSlump,
+  events: [Event; 3],
+) {
+  delivery = truck(first_mm).delivery
+  var mistyped = arrive(plan, Delivery { ..delivery, volume_l: typed_l })
+  var right = arrive(plan, Delivery { ..delivery, volume_l: true_l })
+  for event in events {
+    (mistyped, right) = (mistyped.after(event), right.after(event))
+
+    // A correction changes no verdict, so it's too late once the slip has changed one.
+    if mistyped.fate != right.fate { return }
+    if right.fate is :failed_gate(reasons) and reasons.has(:water) { return }
+
+    mended = corrected(mistyped, true_l, 20_000) else mistyped
+    expect (mended.fate, mended.retests, mended.litres())
+      == (right.fate, right.retests, right.litres())
+  }
+}
+
 test "a volume can't be lowered so far that all its water is over the allowance" {
   load = retested(retested(truck(60), tested + 1, 70, 30), tested + 2, 80, 30)
   expect corrected(load, 6000, 0)?.on_site_l() == 6000

@@ -387,14 +387,16 @@ fn Pour.correct(edit self, caller: Caller, ticket: Ticket, volume_l: Int) -> Ans
   if @is_closed { return refusal(409, "pour_closed") }
   outstanding_l = @ordered_l - @delivered_l()
   edit load = @loads[at]
-  if load.state != "accepted" { return refusal(409, "already_settled") }
+  if load.reasons.has("water") { return refusal(409, "already_settled") }
   if volume_l - load.volume_l > outstanding_l { return refusal(409, "over_order") }
+  if volume_l < load.placed_l { return refusal(409, "over_volume") }
   if load.retests.sum(it => it.water_l) * 1000 > @mix.max_water * volume_l {
     return refusal(409, "over_allowance")
   }
 
   if volume_l != load.volume_l { load.corrected_by = "{caller}" }
   load.volume_l = volume_l
+  if load.state == "placed" { load.returned_l = volume_l - load.placed_l }
   answer_with(200, json.encode(load))
 }
 
@@ -596,6 +598,41 @@ test "the server agrees with the model where a correction meets water or a full 
     ]
 
     for action in day { model.play([(:bob, :on(3, action)), (:ann, :on(3, :show))]) }
+  })
+}
+
+test "the server agrees with the model on correcting a load in each state" with scenarios {
+  water_l = each(0..=1)
+  settling: Action = each(
+    :show,
+    :place(:first, 4, :last_for_slab),
+    :reject(:first),
+    :retest(:first, :last_for_slab, :stiffest, 0),
+    :retest(:first, :late_for_slab, :middling, 0),
+    :retest(:first, :last_for_slab, :middling, 2),
+  )
+  with_model(model => {
+    model.play([
+      (:ann, :create(:slab, 120, [:bob])),
+      (:ann, :on(3, :log(:first, 40, :early, :middling))),
+      (:ann, :on(3, :retest(:first, :last_for_wall, :middling, water_l))),
+      (:ann, :on(3, settling)),
+    ])
+    day: List<(Caller, Action)> = [
+      (:bob, :correct(:first, 40)),
+      (:bob, :correct(:first, 3)),
+      (:bob, :correct(:first, 4)),
+      (:ann, :order(12)),
+      (:bob, :correct(:first, 40)),
+      (:ann, :order(120)),
+      (:ann, :correct(:first, 40)),
+      (:ann, :close),
+      (:bob, :correct(:first, 4)),
+    ]
+
+    for (caller, action) in day {
+      model.play([(caller, :on(3, action)), (:ann, :on(3, :show))])
+    }
   })
 }
 
