@@ -19,9 +19,9 @@
    truck counts once, and so does every stored retest's water, in whatever order the retests arrived,
    even when requests race or are retried after a crash.
 4. The record stands: nothing is deleted, a plan never changes, no test is ever changed or lost, and a
-   closed pour changes only its crew. A settled load is final, except that one which was rejected for
-   slump alone can be retested, and so come back. The volume that a load was first logged with is
-   never changed or lost.
+   closed pour changes only its crew. A settled load's verdict is final, except that one which was
+   rejected for slump alone can be retested, and so come back. A correction never changes a load's
+   verdict or what was placed, and the volume that it was first logged with is never changed or lost.
 5. Only I and my crew can see my pour or touch its loads, and only I can change its order, change its
    crew or close it.
 6. What the service said it saved is still there after a crash, and no two pours share an id.

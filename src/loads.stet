@@ -186,7 +186,7 @@ fn reasons_for(plan: Plan, load: Load, sample: Sample, is_over_watered: Bool) ->
   reasons
 }
 
-pub type CorrectionRefusal = already_settled | over_order | over_allowance
+pub type CorrectionRefusal = already_settled | over_order | over_volume | over_allowance
 
 // Returns the load at this volume, or none if that is the volume it already has. `outstanding_l`
 // is its pour's.
@@ -207,6 +207,7 @@ pub fn correct(plan: Plan, load: Load, correction: Correction, outstanding_l: In
     == (is_open and has_room and covers_placed and (increase_l == 0 or holds_its_water))
   claim (fails CorrectionRefusal.already_settled) == not is_open
   claim (fails CorrectionRefusal.over_order) == (is_open and not has_room)
+  claim (fails CorrectionRefusal.over_volume) == (is_open and has_room and not covers_placed)
 
   // R19: the volume is the one that was sent, and the rest of the record stands.
   claim if succeeds { (result is none) == (increase_l == 0) }
@@ -219,11 +220,17 @@ pub fn correct(plan: Plan, load: Load, correction: Correction, outstanding_l: In
   }
 
   volume_l = correction.volume_l
-  if load.fate is not :accepted { fail CorrectionRefusal.already_settled }
+
+  // A higher volume would have a higher allowance, and could make that reason false.
+  if load.fate is :failed_gate(reasons) and reasons.has(:water) {
+    fail CorrectionRefusal.already_settled
+  }
+
   if volume_l == load.volume_l() { return none }
   if volume_l - load.volume_l() > outstanding_l { fail CorrectionRefusal.over_order }
+  if volume_l < load.placed_l() { fail CorrectionRefusal.over_volume }
 
-  // The allowance shrinks with the volume, and no load may stay accepted with too much water.
+  // The allowance shrinks with the volume, and only a load rejected for water may be over it.
   if is_over_allowance(plan, volume_l, load.water_l()) { fail CorrectionRefusal.over_allowance }
   Load { ..load, correction }
 }

@@ -189,15 +189,32 @@ test "a second correction is measured from the first, and the same volume is no 
     == Correction { volume_l: 8000, corrected_by: "ann" }
 }
 
-test "a load that is placed, or rejected for any reason, can't be corrected" {
+test "a load that is rejected for water can't be corrected, even to the volume that it has" {
+  load = retested(truck(100), each(limit, limit + 1), each(74, 100), 81)
+  expect corrected(load, each(1, 8000, 20_000), 0) fails :already_settled
+}
+
+test "any other settled load can be, as far as the order and its water allow" {
+  watered = retested(truck(100), tested + 1, 100, 60)
   for load in [
-    place(plan, truck(100), limit, 1).1,
-    reject(truck(100), "Segregated") else panic("it was accepted"),
-    truck(74),
-    retested(truck(100), limit, 100, 81),
+    place(plan, watered, limit, 1).1,
+    reject(watered, "Segregated") else panic("it was accepted"),
+    retested(watered, limit, 74, 0),
+    retested(watered, limit + 1, 100, 0),
   ] {
-    expect corrected(load, each(1, 8000, 20_000), 0) fails :already_settled
+    volume_l = each(6000, 8001)
+    expect corrected(load, volume_l, 1)
+      == Load { ..load, correction: Correction { volume_l, corrected_by: "ann" } }
+    expect corrected(load, 8000, 0) is none
+    expect corrected(load, 8002, 1) fails :over_order
+    expect corrected(load, 5999, 1) fails :over_allowance
   }
+}
+
+test "a volume can't be below what was placed, and that outranks the allowance" {
+  load = place(plan, retested(truck(100), limit, 100, 60), limit, 7500).1
+  expect corrected(load, 7500, 0)?.returned_l() == 0
+  expect corrected(load, each(1, 7499), 0) fails :over_volume
 }
 
 // What may become of a truck before anyone sees that its volume was mistyped.

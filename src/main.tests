@@ -165,7 +165,7 @@ test "a ticket may be repeated on a full pour, but only with the same fields" {
   })
 }
 
-test "a refused placing leaves the load accepted, and a placed load is final" {
+test "a refused placing leaves the load accepted, and a load is placed only once" {
   with_server(() => {
     (ann, path) = (client("ann"), "/pours/1/loads/T1/place")
     _ = ann.post("/pours", slab)
@@ -456,7 +456,7 @@ test "the owner's example of a retest" {
   })
 }
 
-test "the owner's example of a correction" {
+test "the owner's example of corrections, and of retests that arrive late" {
   with_server(() => {
     (ann, bob, path) = (client("ann"), client("bob"), "/pours/2/loads/B1/volume")
     _ = ann.post("/pours", slab)
@@ -497,7 +497,51 @@ test "the owner's example of a correction" {
       200,
       `"state":"placed","placed_l":7500,"returned_l":500,"settled_by":"ann",` + volumes,
     )
-    expect outcome(bob.put(path, correcting(8000))) == "409 already_settled"
+    placed = `"state":"placed","placed_l":7500,"settled_by":"ann",`
+    expect_reply(bob.put(path, correcting(8000)), 200, placed + `"returned_l":500,` + volumes)
+    expect outcome(bob.put(path, correcting(7499))) == "409 over_volume"
+    expect_reply(
+      bob.put(path, correcting(7500)),
+      200,
+      placed
+        + `"volume_l":7500,"returned_l":0,"finished_at":"2025-05-02T10:00:00Z",`
+        + `"logged_volume_l":800,"corrected_by":"bob"`,
+    )
+
+    stiff = `{"ticket":"C1","volume_l":400,"batched_at":"2025-05-02T10:00:00Z",`
+      + `"tested_at":"2025-05-02T10:40:00Z","slump_mm":60}`
+    rejected = `"state":"rejected","reasons":["slump_low"],"settled_by":"ann"`
+    expect_reply(ann.post("/pours/2/loads", stiff), 201, rejected)
+    expect_reply(
+      bob.put("/pours/2/loads/C1/volume", correcting(4000)),
+      200,
+      rejected + `,"volume_l":4000,"logged_volume_l":400,"corrected_by":"bob"`,
+    )
+
+    // Its three retests arrive in the reverse of their order.
+    retest_path = "/pours/2/loads/C1/retest"
+    accepted = `"state":"accepted","reasons":[],"settled_by":null`
+    third = `{"tested_at":"2025-05-02T10:55:00Z","slump_mm":100,"water_l":25}`
+    var retests = changed(third, `"tested_by":"bob","reasons":[]`)
+    expect_reply(bob.post(retest_path, third), 201, "{accepted},\"retests\":[{retests}]")
+
+    second = `{"tested_at":"2025-05-02T10:50:00Z","slump_mm":70,"water_l":15}`
+    retests = changed(second, `"tested_by":"ann","reasons":["slump_low"]`) + ",{retests}"
+    expect_reply(ann.post(retest_path, second), 201, "{accepted},\"retests\":[{retests}]")
+
+    first = `{"tested_at":"2025-05-02T10:45:00Z","slump_mm":65,"water_l":1}`
+    retests = changed(first, `"tested_by":"ann","reasons":["slump_low","water"]`) + ",{retests}"
+    expect_reply(
+      ann.post(retest_path, first),
+      201,
+      `"state":"rejected","reasons":["water"],"settled_by":"ann",` + "\"retests\":[{retests}]",
+    )
+    expect_reply(
+      ann.get("/pours/2"),
+      200,
+      `"ordered_l":20000,"outstanding_l":500,"on_site_l":0,"placed_l":7500,"rejected_l":12000,`
+        + `"returned_l":0,"cancelled_l":0`,
+    )
   })
 }
 

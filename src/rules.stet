@@ -41,7 +41,9 @@ pub State is saved_state.Stored {
       was = old_entry else return true
       now = new_entry else return false
       is_retested = now.load.retests.size > was.load.retests.size
-      (was.load.fate is :accepted or (is_retested and failed_on_slump_alone(was.load)))
+      (was.load.fate is :accepted
+          or (is_retested and failed_on_slump_alone(was.load))
+          or only_corrects(user, was.load, now.load))
         and now.load.delivery == was.load.delivery
         and now.pour_id == was.pour_id
         and now.ticket == was.ticket
@@ -78,7 +80,7 @@ pub State is saved_state.Stored {
     })
 
     kept_volumes_stand = tx.keeps_rule(
-      "a correction only changes an accepted load's volume, and names who made it",
+      "a correction only changes a load's volume, and names who made it",
       volumes_stand,
     )
     proved require kept_volumes_stand
@@ -112,8 +114,10 @@ pub State is saved_state.Stored {
           and plan.slump_min_mm <= latest.slump_mm <= plan.slump_max_mm
           and not is_over_allowance(plan, now.load)
         :placed(placement) => old_entry is some(was)
-          and was.load.fate is :accepted
-          and latest.tested_at <= placement.finished_at <= deadline
+          and (keeps_verdict(was.load, now.load)
+            or (was.load.fate is :accepted
+              and latest.tested_at <= placement.finished_at <= deadline))
+          and not is_over_allowance(plan, now.load)
         :failed_gate(_) | :rejected_by_hand(_) => true
       }
     })
@@ -226,8 +230,8 @@ fn adds_one_retest(was: Load, now: Load) -> Bool {
 
 fn only_corrects(user: Str, was: Load, now: Load) -> Bool {
   correction = now.correction else return false
-  was.fate is :accepted
-    and now.fate is :accepted
+  not failed_on_water(was)
+    and now.fate == was.fate
     and now.retests == was.retests
     and correction.volume_l != volume_of(was)
     and correction.corrected_by == user

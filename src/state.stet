@@ -234,6 +234,7 @@ pub fn State.correct(edit self, caller: Str, serial: Int, volume_l: Volume) -> E
     match refusal {
       :already_settled => fail Refusal.already_settled
       :over_order => fail Refusal.over_order
+      :over_volume => fail Refusal.over_volume
       :over_allowance => fail Refusal.over_allowance
     }
   }

@@ -417,11 +417,33 @@ test "the rules refuse a correction that is lost, empty, in another's name or pa
   }).contains("a correction only")
 }
 
-test "the rules keep the logged volume, a settled load's volume, and the allowance" {
+test "the rules let only its volume change in a settled load, unless it was rejected for water" {
+  expect refusal_of_load(2, load => load.forge_volume(8000), corrected_site()) == ""
+  expect refusal_of_load(3, load => load.forge_volume(8000)).contains("a load stays")
+  expect refusal_of_load(2, load => {
+    load.forge_volume(8000)
+    load.fate = each(loads.Fate.accepted, :rejected_by_hand("Late"))
+  }).contains("a load stays")
+
+  var placed = corrected_site()
+  placement = Placement { placed_l: 5000, finished_at: batched + 3000 }
+  _ = placed.place("ann", 1, placement)
+  expect refusal_of_load(1, load => load.forge_volume(6000), placed) == ""
+  expect refusal_of_load(1, load => {
+    load.forge_volume(6000)
+    load.fate = :placed(Placement { ..placement, placed_l: 6000 })
+  }, placed).contains("a load stays")
+}
+
+test "the rules keep the logged volume, and the allowance in every state" {
   expect refusal_of_load(1, load => { load.delivery.volume_l = 8000 }, corrected_site())
-    .contains("a load stays")
-  expect refusal_of_load(2, load => load.forge_volume(8000), corrected_site())
     .contains("a load stays")
   expect refusal_of_load(1, load => load.forge_volume(5999), corrected_site())
     .contains("within the plan")
+
+  var placed = corrected_site(), rejected = corrected_site()
+  _ = placed.place("ann", 1, Placement { placed_l: 5000, finished_at: batched + 3000 })
+  _ = rejected.retest("ann", 1, sample_of(2, 74))
+  expect refusal_of_load(1, load => load.forge_volume(5999), placed).contains("within the plan")
+  expect refusal_of_load(1, load => load.forge_volume(5999), rejected).contains("true reasons")
 }

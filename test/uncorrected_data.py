@@ -31,15 +31,15 @@ with Service(ARCHIVE) as service:
 
     assert send(409, "accepted", 6001) == {"error": "over_order"}
     assert send(409, "watered", 799) == {"error": "over_allowance"}
-    for ticket in ["stiff", "placed", "manual"]:
-        assert send(409, ticket, 900) == {"error": "already_settled"}
-    for load, volume_l in zip(loads, [6000, 800]):
-        load.update(volume_l=volume_l, corrected_by="hand0")
+    assert send(409, "placed", 899) == {"error": "over_volume"}
+    for load, volume_l in zip(loads, [6000, 800, 1200, 900, 700]):
+        load.update(volume_l=volume_l, returned_l=0, corrected_by="hand0")
         assert send(200, load["ticket"], volume_l) == load
 
     service.kill()
     service.start()
     assert get("/pours/1/loads")["loads"] == loads
-    assert get("/pours/1") == {**pour, "outstanding_l": 200, "on_site_l": 6800}
+    assert get("/pours/1") == {
+        **pour, "outstanding_l": 400, "on_site_l": 6800, "rejected_l": 1900, "returned_l": 0}
     as_logged = {**truck(0), "ticket": "accepted"}
     assert service.expect(200, "hand0", "POST", "/pours/1/loads", as_logged) == loads[0]
