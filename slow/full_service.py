@@ -43,3 +43,10 @@ with Service() as service:
     # Nor is a correction.
     path = f"/pours/400/loads/{truck(2)['ticket']}/volume"
     assert service.expect(200, "hand0", "PUT", path, {"volume_l": 20_000})["logged_volume_l"] == 1000
+
+    # A placed load can be corrected there too, and a late retest is stored.
+    path = f"/pours/400/loads/{truck(0)['ticket']}/volume"
+    assert service.expect(200, "hand0", "PUT", path, {"volume_l": 1})["returned_l"] == 0
+    path = f"/pours/400/loads/{truck(3)['ticket']}/retest"
+    service.expect(201, "hand0", "POST", path, retest(1, 50))
+    assert service.expect(201, "hand0", "POST", path, retest(0, 1))["reasons"] == ["water"]

@@ -196,6 +196,22 @@ test "whatever fails, a retest that two callers send and then retry counts once"
   })
 }
 
+test "a late retest that races the placing never leaves a load placed with too much on record" {
+  with_stiff_truck(() => {
+    _ = client("bob").post(retest_path, retesting("08:55:00", 100, 50))
+    outcomes = race([
+      ("ann", "POST", retest_path, retesting("08:50:00", 70, 60)),
+      ("bob", "POST", "/pours/1/loads/T1/place", placing(8000, "09:00:00")),
+    ])
+    expect (outcomes, retest_count(), total("placed_l"), total("rejected_l"))
+      == if outcomes[0] == "201" {
+        (["201", "409 already_settled"], 2, 0, 8000)
+      } else {
+        (["409 already_settled", "200"], 1, 8000, 0)
+      }
+  })
+}
+
 // ## Corrections
 
 const volume_path = "/pours/1/loads/T1/volume"
@@ -272,6 +288,8 @@ const changes: List<(Caller, Step)> = [
   (:bob, :on(1, :retest(:first, :late_for_wall, :stiffest, 0))),
   (:ann, :on(1, :correct(:first, 4))),
   (:bob, :on(1, :correct(:first, 1))),
+  (:ann, :on(2, :correct(:first, 1))),
+  (:bob, :on(2, :correct(:third, 4))),
   (:bob, :on(1, :place(:first, 2, :last_for_slab))),
   (:ann, :on(1, :reject(:first))),
   (:ann, :on(1, :order(3))),

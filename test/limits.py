@@ -14,11 +14,12 @@ with Service() as service:
 
     def retest_correct_and_reject(ticket):
         path = f"/pours/1/loads/{ticket}"
-        for number, water_l in enumerate([20, 20, 10]):
+        for number, water_l in [(2, 10), (0, 20), (1, 20)]:
             service.expect(201, "hand1", "POST", f"{path}/retest", retest(number, water_l))
         assert service.expect(409, "hand1", "POST", f"{path}/retest", retest(3, 0)) == FULL
         service.expect(200, "hand2", "PUT", f"{path}/volume", {"volume_l": 3000})
         service.expect(200, "hand0", "POST", f"{path}/reject", {"note": NOTE})
+        service.expect(200, "hand3", "PUT", f"{path}/volume", {"volume_l": 3500})
 
     assert sorted(in_parallel(create, range(10_000))) == list(range(1, 10_001))
     in_parallel(retest_correct_and_reject, in_parallel(log, range(5000)))
@@ -35,7 +36,9 @@ with Service() as service:
 
     loads = service.expect(200, "owner0", "GET", "/pours/1/loads")["loads"]
     assert len(loads) == 5000 and all(load["note"] == NOTE and len(load["retests"]) == 3 for load in loads)
-    assert all((load["volume_l"], load["logged_volume_l"]) == (3000, 1000) for load in loads)
+    assert all((load["volume_l"], load["logged_volume_l"]) == (3500, 1000) for load in loads)
+    assert all([test["water_l"] for test in load["retests"]] == [20, 20, 10] for load in loads)
+    assert all((load["settled_by"], load["corrected_by"]) == ("hand0", "hand3") for load in loads)
 
     closed = service.expect(200, "owner0", "POST", "/pours/1/close")
-    assert (closed["rejected_l"], closed["cancelled_l"]) == (15_000_000, 5_000_000)
+    assert (closed["rejected_l"], closed["cancelled_l"]) == (17_500_000, 2_500_000)
