@@ -83,6 +83,14 @@ pub fn Load.has_retest(self, sample: Sample) -> Bool {
   @retests.any(earlier => earlier.sample == sample)
 }
 
+// Each test is later than the one before it, so none is there twice. Only claims and rules ask.
+pub fn Load.has_ordered_tests(self) -> Bool {
+  every i in 0..@retests.size {
+    @retests[i].sample.tested_at
+      > if i == 0 { @delivery.tested_at } else { @retests[i - 1].sample.tested_at }
+  }
+}
+
 fn Load.water_l(self) -> Int { @retests.sum(earlier => earlier.sample.water_l) }
 
 // A new latest test is a new verdict, even if it says the same.
@@ -151,13 +159,33 @@ pub fn retest(plan: Plan, load: Load, sample: Sample, tested_by: Str) -> Load {
     result.fate is :failed_gate(reasons) and reasons.last() == some(Reason.water)
   }
 
-  // The record gains what the crew reported, and loses nothing.
+  // The record gains what the crew reported, in its place in time, and loses nothing.
+  spec at =
+    load.retests.find_where(it => it.sample.tested_at > sample.tested_at) else load.retests.size
   claim if succeeds {
     result.delivery == load.delivery
       and result.correction == load.correction
       and result.retests.size == load.retests.size + 1
-      and result.retests.filter(it => it.sample != sample) == load.retests
+      and result.retests[..at] == load.retests[..at]
+      and result.retests[at + 1..] == load.retests[at..]
+      and result.retests[at].sample == sample
+      and result.retests[at].tested_by == tested_by
+      and are_reasons_of(result.retests[at].reasons, plan, load, sample, holds_its_water)
   }
+
+  claim if succeeds and load.has_ordered_tests() { result.has_ordered_tests() }
+
+  // A new rejection has the reasons of the latest test.
+  claim if succeeds
+      and (is_latest or not holds_its_water)
+      and result.fate is :failed_gate(reasons) {
+    not reasons.is_empty()
+      and result.retests.last() is some(latest)
+      and are_reasons_of(reasons, plan, load, latest.sample, holds_its_water)
+  }
+
+  claim if succeeds and is_latest { result.retests.last()?.sample == some(sample) }
+  claim if succeeds and not is_latest { result.retests.last() == load.retests.last() }
 
   if not load.may_be_retested() { fail RetestRefusal.already_settled }
   if sample.tested_at <= load.delivery.tested_at
@@ -184,6 +212,19 @@ fn reasons_for(plan: Plan, load: Load, sample: Sample, is_over_watered: Bool) ->
   var reasons = gate(plan, load.delivery.batched_at, sample.tested_at, sample.slump_mm)
   if is_over_watered { reasons.push(:water) }
   reasons
+}
+
+spec fn are_reasons_of(
+  reasons: [Reason],
+  plan: Plan,
+  load: Load,
+  sample: Sample,
+  holds_its_water: Bool,
+) -> Bool {
+  reasons.has(:age) == (sample.tested_at - load.delivery.batched_at > plan.max_age_min * 60)
+    and reasons.has(:slump_low) == (sample.slump_mm < plan.slump_min_mm)
+    and reasons.has(:slump_high) == (sample.slump_mm > plan.slump_max_mm)
+    and reasons.has(:water) == not holds_its_water
 }
 
 pub type CorrectionRefusal = already_settled | over_order | over_volume | over_allowance

@@ -56,18 +56,10 @@ pub State is saved_state.Stored {
     )
     proved require kept_loads_stand
 
-    tests_stand = entries.all_changes(before.entries, (_, old_entry, new_entry) => {
-      now = new_entry else return true
-      was = old_entry else return now.load.retests.is_empty()
-      now.load.retests == was.load.retests or adds_one_retest(was.load, now.load)
-    })
-
-    kept_tests_stand = tx.keeps_rule("retests are only added, with their verdicts", tests_stand)
-    proved require kept_tests_stand
-
     in_time_order = entries.all_changes(before.entries, (_, old_entry, new_entry) => {
       now = new_entry else return true
-      (old_entry is some(was) and now.load.retests == was.load.retests) or is_in_order(now.load)
+      (old_entry is some(was) and now.load.retests == was.load.retests)
+        or now.load.has_ordered_tests()
     })
 
     // This is proved below, from the load's tests having been in order.
@@ -88,15 +80,13 @@ pub State is saved_state.Stored {
     by_members = entries.all_changes(before.entries, (_, old_entry, new_entry) => {
       now = new_entry else return true
       pour = before.pours.get(now.pour_id) else return false
-      if pour.status is :closed or not (pour.owner == user or pour.crew.has(user)) { return false }
-
-      is_settled_by_user = now.settled_by is none or now.settled_by == user
-      was = old_entry else return now.logged_by == user and is_settled_by_user
-      now.load.retests.all(it => was.load.retests.has(it) or it.tested_by == user)
-        and if keeps_verdict(was.load, now.load) {
+      pour.status is :open
+        and (pour.owner == user or pour.crew.has(user))
+        and (old_entry is not none or now.logged_by == user)
+        and if old_entry is some(was) and keeps_verdict(was.load, now.load) {
           now.settled_by == was.settled_by
         } else {
-          is_settled_by_user
+          now.settled_by is none or now.settled_by == user
         }
     })
 
@@ -128,6 +118,8 @@ pub State is saved_state.Stored {
     is_fair = entries.all_changes(before.entries, (_, old_entry, new_entry) => {
       now = new_entry else return true
       pour = before.pours.get(now.pour_id) else return false
+
+      // The water or the volume may have changed under a verdict that stands.
       if old_entry is some(was) and keeps_verdict(was.load, now.load) {
         return failed_on_water(now.load) == is_over_allowance(pour.plan, now.load)
       }
@@ -143,17 +135,18 @@ pub State is saved_state.Stored {
     kept_is_fair = tx.keeps_rule("a load is rejected only for its true reasons", is_fair)
     proved require kept_is_fair
 
-    tests_are_fair = entries.all_changes(before.entries, (_, old_entry, new_entry) => {
+    tests_stand = entries.all_changes(before.entries, (_, old_entry, new_entry) => {
       now = new_entry else return true
-      was = old_entry else return true
+      was = old_entry else return now.load.retests.is_empty()
       pour = before.pours.get(now.pour_id) else return false
-      now.load.retests.all(it => {
-        was.load.retests.has(it) or are_true(it.reasons, pour.plan, now.load, it.sample)
-      })
+      now.load.retests == was.load.retests or adds_one_retest(user, pour.plan, was.load, now.load)
     })
 
-    kept_tests_are_fair = tx.keeps_rule("a retest is stored with its true reasons", tests_are_fair)
-    proved require kept_tests_are_fair
+    kept_tests_stand = tx.keeps_rule(
+      "retests are only added, with their senders' names and true verdicts",
+      tests_stand,
+    )
+    proved require kept_tests_stand
 
     adds_up = moves_in_step(before, after, load => load.on_site_l(), tally => tally.on_site_l)
       and moves_in_step(before, after, load => load.placed_l(), tally => tally.placed_l)
@@ -203,28 +196,26 @@ fn are_true(reasons: [Reason], plan: Plan, load: Load, sample: Sample) -> Bool {
 }
 
 fn keeps_verdict(was: Load, now: Load) -> Bool {
-  now.fate == was.fate and latest_test(now) == latest_test(was)
+  now.fate == was.fate and latest_test(now).tested_at == latest_test(was).tested_at
 }
 
-// Each test is later than the one before it, so none can be stored twice.
-fn is_in_order(load: Load) -> Bool {
-  every i in 0..load.retests.size {
-    before = if i == 0 { load.delivery.tested_at } else { load.retests[i - 1].sample.tested_at }
-    before < load.retests[i].sample.tested_at
-  }
-}
-
-fn adds_one_retest(was: Load, now: Load) -> Bool {
-  latest = now.retests.last() else return false
+fn adds_one_retest(user: Str, plan: Plan, was: Load, now: Load) -> Bool {
   if now.retests.size != was.retests.size + 1 { return false }
-  if not was.retests.all(kept => now.retests.has(kept)) { return false }
-
-  // One that is late can change the verdict only by its water.
-  if was.retests.has(latest) { return now.fate == was.fate or failed_on_water(now) }
-  match now.fate {
-    :accepted => latest.reasons.is_empty()
-    :failed_gate(reasons) => latest.reasons == reasons
-    :placed(_) | :rejected_by_hand(_) => false
+  any at, added in now.retests {
+    now.retests[..at] == was.retests[..at]
+      and now.retests[at + 1..] == was.retests[at..]
+      and added.tested_by == user
+      and are_true(added.reasons, plan, now, added.sample)
+      and if at < was.retests.size {
+        // One that is late can change the verdict only by its water.
+        now.fate == was.fate or failed_on_water(now)
+      } else {
+        match now.fate {
+          :accepted => added.reasons.is_empty()
+          :failed_gate(reasons) => added.reasons == reasons
+          :placed(_) | :rejected_by_hand(_) => false
+        }
+      }
   }
 }
 

@@ -202,6 +202,14 @@ pub fn State.retest(edit self, caller: Str, serial: Int, sample: Sample) -> Logg
 
   claim if succeeds { @has_retest(serial, sample) }
 
+  // Proving this here spares the route a long search.
+  claim if succeeds
+      and not result.is_repeat
+      and (old self).entries.row(serial) is some(was)
+      and (old self).pours.row(was.pour_id) is some(its_pour) {
+    adds_one_retest(caller, its_pour.plan, was.load, result.entry.load)
+  }
+
   entry = @entry(serial)
   if entry.load.has_retest(sample) { return Logged { entry, is_repeat: true } }
 
@@ -274,6 +282,11 @@ fn State.update_load(edit self, caller: Str, serial: Int, load: Load) -> Entry {
   // Proving these here spares each route a long search.
   claim if (old self).is_within_orders() { @is_within_orders() }
   claim if (old self).has_true_tallies() { @has_true_tallies() }
+  claim if (old self).entries.row(serial) is some(stored) and keeps_verdict(stored.load, load) {
+    result.settled_by == stored.settled_by
+  } else {
+    result.settled_by is none or result.settled_by == caller
+  }
 
   was = @entry(serial)
   pour = @pour(was.pour_id)

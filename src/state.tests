@@ -336,13 +336,18 @@ test "the rules refuse a retest that is repeated, or out of its place in time" {
 
 test "the rules hold a late retest to its own reasons, its name, and all the load's water" {
   watered = Sample { ..late, water_l: 1 }
-  expect refusal_of_load(1, load => load.forge_late(late, [:age])).contains("stored with its true")
-  expect refusal_of_load(1, load => load.forge_late(late, [], "ann")).contains("own names")
+  expect refusal_of_load(1, load => load.forge_late(late, [:age])).contains("true verdicts")
+  expect refusal_of_load(1, load => load.forge_late(late, [], "ann")).contains("senders' names")
   expect refusal_of_load(1, load => load.forge_late(watered, [:water])).contains("within the plan")
   expect refusal_of_load(2, load => load.forge_late(watered, [:water])).contains("rejected only")
   expect refusal_of_load(2, load => {
     load.forge_late(late, [])
     load.fate = :accepted
+  }).contains("within the plan")
+
+  expect refusal_of_load(1, load => {
+    load.forge_late(late, [])
+    load.fate = :rejected_by_hand("Late")
   }).contains("retests are only added")
 }
 
@@ -370,7 +375,7 @@ test "the rules judge a load by its latest test and all its water, and refuse an
   expect refusal_of_load(2, load => load.forge_retest(Sample { ..watered, slump_mm: 74 }, [
     :slump_low,
   ])).contains("true reasons")
-  expect refusal_of_load(2, load => load.forge_retest(good, [], "ann")).contains("own names")
+  expect refusal_of_load(2, load => load.forge_retest(good, [], "ann")).contains("senders' names")
 }
 
 // Ann's pour allows 10 litres of water a cubic metre. Load 1 was logged at 800 litres, corrected by

@@ -66,7 +66,7 @@ spec fn is_fit_to_pour(plan: Plan, load: Load) -> Bool {
 // R15: so a load's last retest is its latest, and no retest's water is there twice.
 spec fn State.has_ordered_tests(self) -> Bool {
   every serial: Int {
-    if @entries.row(serial) is some(entry) { is_in_order(entry.load) }
+    if @entries.row(serial) is some(entry) { entry.load.has_ordered_tests() }
   }
 }
 
