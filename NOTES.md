@@ -39,8 +39,7 @@
 - The server library's own refusals keep their status, and have the same `{"error":"word"}` form.
   They include 400 for what isn't HTTP, 503 for overload, and 507 for a full disk or memory. After
   the word `unsure`, the change may or may not have been saved.
-- The service won't start if DATA is damaged. But a file that is cut short after a kill looks like an
-  unfinished write, so it starts with what is left, and only says so in the log.
+- The service won't start if DATA is damaged, except for the file cut short under Limits in README.md.
 
 ### Decided by the owner
 These were open questions. Where SPEC.md says otherwise, they stand.
