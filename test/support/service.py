@@ -33,9 +33,9 @@ class Service:
         self.kill()
         self.folder.cleanup()
 
-    def start(self):
+    def start(self, **settings):
         tokens = ",".join(f"{name}:{token(name)}" for name in OWNERS + CREW)
-        env = dict(os.environ, DATA=os.path.join(self.folder.name, "data"), TOKENS=tokens)
+        env = dict(os.environ, DATA=os.path.join(self.folder.name, "data"), TOKENS=tokens, **settings)
         self.connections = threading.local()
         self.process = subprocess.Popen(
             [os.environ["PROGRAM"]], env=env, stdout=subprocess.PIPE, stderr=subprocess.DEVNULL)
