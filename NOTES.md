@@ -1,13 +1,7 @@
 # Notes
 
 ## Open questions
-- **What should happen when a lower volume would put a load's water over its allowance?** The
-  allowance shrinks with the volume, so a load logged at 8,000 litres that took 80 of water may be
-  over it at 6,000. The ticket would answer 200 and leave it accepted, which breaks rule 1 below. So
-  that correction is refused with 409 `over_allowance`, and changes nothing. The load can still be
-  placed at the volume it had, unless the crew reject it by hand, and either way it won't match the
-  bill. The other choice is to store the volume and reject the load for `water`, but that is final,
-  so a mistyped correction would condemn a good truck.
+None.
 
 ## Rules that must always hold
 1. Concrete that is too old is never accepted or placed. A load is accepted or placed only if its
@@ -57,3 +51,5 @@ These were open questions. Where SPEC.md says otherwise, they stand.
 - **Half a surrogate pair,** such as a lone `\ud83d`, in a name or a note is `invalid_field`.
 - **A fourth retest is `limit_reached` and isn't stored,** even if its slump or water would fail. The
   load can still be placed on its third, so the crew reject by hand a load that they no longer trust.
+- **A lower volume that would put a load's water over its allowance is `over_allowance`,** and changes
+  nothing. An accepted load can still be placed at the volume it had, so the crew reject it by hand.
