@@ -173,7 +173,10 @@ pub fn retest(plan: Plan, load: Load, sample: Sample, tested_by: Str) -> Load {
       and are_reasons_of(result.retests[at].reasons, plan, load, sample, holds_its_water)
   }
 
+  // So the last is still the latest.
   claim if succeeds and load.has_ordered_tests() { result.has_ordered_tests() }
+  claim if succeeds and is_latest { result.retests.last()?.sample == some(sample) }
+  claim if succeeds and not is_latest { result.retests.last() == load.retests.last() }
 
   // A new rejection has the reasons of the latest test.
   claim if succeeds
@@ -183,9 +186,6 @@ pub fn retest(plan: Plan, load: Load, sample: Sample, tested_by: Str) -> Load {
       and result.retests.last() is some(latest)
       and are_reasons_of(reasons, plan, load, latest.sample, holds_its_water)
   }
-
-  claim if succeeds and is_latest { result.retests.last()?.sample == some(sample) }
-  claim if succeeds and not is_latest { result.retests.last() == load.retests.last() }
 
   if not load.may_be_retested() { fail RetestRefusal.already_settled }
   if sample.tested_at <= load.delivery.tested_at
