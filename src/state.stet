@@ -1,7 +1,7 @@
 // What the service stores, and the changes that can be made to it.
 part rules, terms, validity
 
-import server/saved_state
+import server/saved_state { Tx }
 import server/store
 import ./loads {
   Correction, Delivery, Entry, Load, Note, Placement, Sample, Ticket, Volume, arrive,
@@ -282,7 +282,8 @@ fn State.update_load(edit self, caller: Str, serial: Int, load: Load) -> Entry {
   // Proving these here spares each route a long search.
   claim if (old self).is_within_orders() { @is_within_orders() }
   claim if (old self).has_true_tallies() { @has_true_tallies() }
-  claim if (old self).entries.row(serial) is some(stored) and keeps_verdict(stored.load, load) {
+  claim if (old self).entries.row(serial) is some(stored)
+      and not is_decided_anew(stored.load, load) {
     result.settled_by == stored.settled_by
   } else {
     result.settled_by is none or result.settled_by == caller

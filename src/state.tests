@@ -191,14 +191,17 @@ test "the rules let only its owner create a pour, or set its crew, order or stat
 }
 
 test "the rules refuse to rewrite or remove a load" {
-  expect refusal_of("bob", state => match each(0..6) {
+  expect refusal_of("bob", state => match each(0..5) {
     0 => state.entries.remove(1)
     1 => state.forge_entry(1, entry => { entry.ticket = "C" })
     2 => state.forge_entry(1, entry => { entry.pour_id = 2 })
     3 => state.forge_entry(1, entry => { entry.logged_by = "ann" })
-    4 => state.forge_entry(1, entry => { entry.load.delivery.slump_mm = 101 })
-    else => state.forge_entry(2, entry => { entry.load.fate = :rejected_by_hand("Late") })
-  }).contains("a load stays")
+    else => state.forge_entry(1, entry => { entry.load.delivery.slump_mm = 101 })
+  }).contains("all that it was logged with")
+
+  expect refusal_of("bob", state => {
+    state.forge_entry(2, entry => { entry.load.fate = :rejected_by_hand("Late") })
+  }).contains("a settled load")
 }
 
 test "the rules let only an open pour's members touch its loads, in their own names" {
@@ -211,7 +214,11 @@ test "the rules let only an open pour's members touch its loads, in their own na
       }
     })
 
-    expect if signed == "bob" { broken == "" } else { broken.contains("members") }
+    expect if signed == "bob" {
+      broken == ""
+    } else {
+      broken.contains(if user == "cat" { "members" } else { "names who" })
+    }
   }
 
   expect refusal_of("bob", state => {
@@ -237,7 +244,7 @@ test "the rules refuse concrete that is outside the plan" {
   placement = Placement { placed_l: 100, finished_at: batched + each(2399, 5401) }
   expect refusal_of("bob", state => {
     _ = state.update_load("bob", 1, Load { delivery: good, fate: :placed(placement) })
-  }).contains("within the plan")
+  }).contains("to its age limit")
 }
 
 test "the rules refuse to reject a load for a false reason, or to leave out a true one" {
@@ -292,9 +299,9 @@ fn Load.forge_retest(edit self, sample: Sample, reasons: List<Reason>, tested_by
 
 test "the rules let a load come back only by a retest, and only from a failed slump test" {
   expect refusal_of_load(each(1, 2), load => load.forge_retest(sample_of(2, 100), [])) == ""
-  expect refusal_of_load(2, load => { load.fate = :accepted }).contains("a load stays")
+  expect refusal_of_load(2, load => { load.fate = :accepted }).contains("a settled load")
   expect refusal_of_load(3, load => load.forge_retest(sample_of(2, 100), [:water]))
-    .contains("a load stays")
+    .contains("never changes")
 }
 
 test "the rules refuse to change or lose a retest, or to misreport its verdict" {
@@ -336,10 +343,10 @@ test "the rules refuse a retest that is repeated, or out of its place in time" {
 
 test "the rules hold a late retest to its own reasons, its name, and all the load's water" {
   watered = Sample { ..late, water_l: 1 }
-  expect refusal_of_load(1, load => load.forge_late(late, [:age])).contains("true verdicts")
+  expect refusal_of_load(1, load => load.forge_late(late, [:age])).contains("true outcomes")
   expect refusal_of_load(1, load => load.forge_late(late, [], "ann")).contains("senders' names")
-  expect refusal_of_load(1, load => load.forge_late(watered, [:water])).contains("within the plan")
-  expect refusal_of_load(2, load => load.forge_late(watered, [:water])).contains("rejected only")
+  expect refusal_of_load(1, load => load.forge_late(watered, [:water])).contains("allowance")
+  expect refusal_of_load(2, load => load.forge_late(watered, [:water])).contains("allowance")
   expect refusal_of_load(2, load => {
     load.forge_late(late, [])
     load.fate = :accepted
@@ -357,24 +364,26 @@ test "the rules keep `settled_by` for as long as the verdict stands" {
   _ = after.retest("ann", 2, late)
   expect broken_rule(before, after, "ann") == ""
   after.forge_entry(2, entry => { entry.settled_by = "ann" })
-  expect broken_rule(before, after, "ann").contains("own names")
+  expect broken_rule(before, after, "ann").contains("settled_by")
 }
 
 test "the rules judge a load by its latest test and all its water, and refuse another's name" {
   good = sample_of(2, 100)
   watered = Sample { ..good, water_l: 1 }
-  for bad in [sample_of(2, 74), sample_of(2, 126), sample_of(51, 100), watered] {
+  for bad in [sample_of(2, 74), sample_of(2, 126), sample_of(51, 100)] {
     expect refusal_of_load(1, load => load.forge_retest(bad, [])).contains("within the plan")
   }
 
+  expect refusal_of_load(1, load => load.forge_retest(watered, [])).contains("allowance")
+
   early = Placement { placed_l: 100, finished_at: sample_of(1, 100).tested_at - 1 }
-  expect refusal_of_load(1, load => { load.fate = :placed(early) }).contains("within the plan")
+  expect refusal_of_load(1, load => { load.fate = :placed(early) }).contains("from its latest test")
 
   expect refusal_of_load(2, load => load.forge_retest(good, [:slump_low])).contains("true reasons")
-  expect refusal_of_load(2, load => load.forge_retest(good, [:water])).contains("true reasons")
+  expect refusal_of_load(2, load => load.forge_retest(good, [:water])).contains("allowance")
   expect refusal_of_load(2, load => load.forge_retest(Sample { ..watered, slump_mm: 74 }, [
     :slump_low,
-  ])).contains("true reasons")
+  ])).contains("allowance")
   expect refusal_of_load(2, load => load.forge_retest(good, [], "ann")).contains("senders' names")
 }
 
@@ -424,11 +433,11 @@ test "the rules refuse a correction that is lost, empty, in another's name or pa
 
 test "the rules let only its volume change in a settled load, unless it was rejected for water" {
   expect refusal_of_load(2, load => load.forge_volume(8000), corrected_site()) == ""
-  expect refusal_of_load(3, load => load.forge_volume(8000)).contains("a load stays")
+  expect refusal_of_load(3, load => load.forge_volume(8000)).contains("never changes")
   expect refusal_of_load(2, load => {
     load.forge_volume(8000)
     load.fate = each(loads.Fate.accepted, :rejected_by_hand("Late"))
-  }).contains("a load stays")
+  }).contains("a settled load")
 
   var placed = corrected_site()
   placement = Placement { placed_l: 5000, finished_at: batched + 3000 }
@@ -437,18 +446,17 @@ test "the rules let only its volume change in a settled load, unless it was reje
   expect refusal_of_load(1, load => {
     load.forge_volume(6000)
     load.fate = :placed(Placement { ..placement, placed_l: 6000 })
-  }, placed).contains("a load stays")
+  }, placed).contains("a settled load")
 }
 
 test "the rules keep the logged volume, and the allowance in every state" {
   expect refusal_of_load(1, load => { load.delivery.volume_l = 8000 }, corrected_site())
-    .contains("a load stays")
-  expect refusal_of_load(1, load => load.forge_volume(5999), corrected_site())
-    .contains("within the plan")
+    .contains("all that it was logged with")
+  expect refusal_of_load(1, load => load.forge_volume(5999), corrected_site()).contains("allowance")
 
   var placed = corrected_site(), rejected = corrected_site()
   _ = placed.place("ann", 1, Placement { placed_l: 5000, finished_at: batched + 3000 })
   _ = rejected.retest("ann", 1, sample_of(2, 74))
-  expect refusal_of_load(1, load => load.forge_volume(5999), placed).contains("within the plan")
-  expect refusal_of_load(1, load => load.forge_volume(5999), rejected).contains("true reasons")
+  expect refusal_of_load(1, load => load.forge_volume(5999), placed).contains("allowance")
+  expect refusal_of_load(1, load => load.forge_volume(5999), rejected).contains("allowance")
 }
