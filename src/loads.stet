@@ -132,7 +132,7 @@ pub type RetestRefusal = already_settled | before_test | limit_reached
 
 // Returns the load with this retest on its record, whether it has passed or failed.
 pub fn retest(plan: Plan, load: Load, sample: Sample, tested_by: Str) -> Load {
-  // R15
+  // R15: when it's refused, and why.
   spec is_open = load.fate is :accepted | :failed_gate([:slump_low]) | :failed_gate([:slump_high])
   spec has_own_time = sample.tested_at > load.delivery.tested_at
     and load.retests.all(it => it.sample.tested_at != sample.tested_at)
@@ -140,28 +140,11 @@ pub fn retest(plan: Plan, load: Load, sample: Sample, tested_by: Str) -> Load {
   claim (fails RetestRefusal.already_settled) == not is_open
   claim (fails RetestRefusal.before_test) == (is_open and not has_own_time)
 
-  // R16
-  spec is_latest = load.retests.all(it => it.sample.tested_at < sample.tested_at)
-  spec water_l = load.retests.sum(it => it.sample.water_l) + sample.water_l
-  spec holds_its_water = water_l * 1000 <= plan.max_water_l_per_m3 * load.volume_l()
-  claim if succeeds and is_latest {
-    (result.fate is :accepted)
-      == (sample.tested_at - load.delivery.batched_at <= plan.max_age_min * 60
-        and plan.slump_min_mm <= sample.slump_mm <= plan.slump_max_mm
-        and holds_its_water)
-  }
-
-  claim if succeeds and not is_latest and holds_its_water { result.fate == load.fate }
-
-  // Whenever it arrives, its water counts once, and too much of that rejects the load.
-  claim if succeeds { result.retests.sum(it => it.sample.water_l) == water_l }
-  claim if succeeds and not holds_its_water {
-    result.fate is :failed_gate(reasons) and reasons.last() == some(Reason.water)
-  }
-
-  // The record gains what the crew reported, in its place in time, and loses nothing.
+  // R15: the record gains what the crew reported, in its place in time, and loses nothing.
   spec at =
     load.retests.find_where(it => it.sample.tested_at > sample.tested_at) else load.retests.size
+  spec water_l = load.retests.sum(it => it.sample.water_l) + sample.water_l
+  spec holds_its_water = water_l * 1000 <= plan.max_water_l_per_m3 * load.volume_l()
   claim if succeeds {
     result.delivery == load.delivery
       and result.correction == load.correction
@@ -173,18 +156,13 @@ pub fn retest(plan: Plan, load: Load, sample: Sample, tested_by: Str) -> Load {
       and are_reasons_of(result.retests[at].reasons, plan, load, sample, holds_its_water)
   }
 
-  // So the last is still the latest.
-  claim if succeeds and load.has_ordered_tests() { result.has_ordered_tests() }
-  claim if succeeds and is_latest { result.retests.last()?.sample == some(sample) }
-  claim if succeeds and not is_latest { result.retests.last() == load.retests.last() }
-
-  // A new rejection has the reasons of the latest test.
-  claim if succeeds
-      and (is_latest or not holds_its_water)
-      and result.fate is :failed_gate(reasons) {
-    not reasons.is_empty()
-      and result.retests.last() is some(latest)
-      and are_reasons_of(reasons, plan, load, latest.sample, holds_its_water)
+  // R16: its latest test and all its water decide its fate. A late retest counts only by its water.
+  spec is_late = at < load.retests.size
+  claim if succeeds and is_late and holds_its_water {
+    result.fate == load.fate
+  } else if succeeds {
+    result.retests.last() is some(latest)
+      and is_fate_of(result.fate, plan, load, latest.sample, holds_its_water)
   }
 
   if not load.may_be_retested() { fail RetestRefusal.already_settled }
@@ -214,6 +192,23 @@ fn reasons_for(plan: Plan, load: Load, sample: Sample, is_over_watered: Bool) ->
   reasons
 }
 
+// Returns whether the load is accepted if this test gives no reason, and rejected if it gives any.
+spec fn is_fate_of(
+  fate: Fate,
+  plan: Plan,
+  load: Load,
+  sample: Sample,
+  holds_its_water: Bool,
+) -> Bool {
+  match fate {
+    :accepted => are_reasons_of([], plan, load, sample, holds_its_water)
+    :failed_gate(reasons) =>
+      not reasons.is_empty() and are_reasons_of(reasons, plan, load, sample, holds_its_water)
+    :placed(_) | :rejected_by_hand(_) => false
+  }
+}
+
+// Returns whether these are just the reasons that are true of this test, with any `water` last.
 spec fn are_reasons_of(
   reasons: [Reason],
   plan: Plan,
@@ -224,7 +219,7 @@ spec fn are_reasons_of(
   reasons.has(:age) == (sample.tested_at - load.delivery.batched_at > plan.max_age_min * 60)
     and reasons.has(:slump_low) == (sample.slump_mm < plan.slump_min_mm)
     and reasons.has(:slump_high) == (sample.slump_mm > plan.slump_max_mm)
-    and reasons.has(:water) == not holds_its_water
+    and if holds_its_water { not reasons.has(:water) } else { reasons.last() == some(Reason.water) }
 }
 
 pub type CorrectionRefusal = already_settled | over_order | over_volume | over_allowance
