@@ -93,9 +93,10 @@ pub fn Load.has_ordered_tests(self) -> Bool {
 
 fn Load.water_l(self) -> Int { @retests.sum(earlier => earlier.sample.water_l) }
 
-// A new latest test is a new verdict, even if it says the same.
-pub fn Load.has_verdict_of(self, earlier: Load) -> Bool {
-  @fate == earlier.fate and @last_tested_at() == earlier.last_tested_at()
+// Returns whether its fate has been decided since it was `earlier`. A new latest test always
+// decides it, even if that rejects the load for the same reasons as before.
+pub fn Load.is_decided_since(self, earlier: Load) -> Bool {
+  @fate != earlier.fate or @last_tested_at() != earlier.last_tested_at()
 }
 
 fn Load.may_be_retested(self) -> Bool {
@@ -133,12 +134,13 @@ pub type RetestRefusal = already_settled | before_test | limit_reached
 // Returns the load with this retest on its record, whether it has passed or failed.
 pub fn retest(plan: Plan, load: Load, sample: Sample, tested_by: Str) -> Load {
   // R15: when it's refused, and why.
-  spec is_open = load.fate is :accepted | :failed_gate([:slump_low]) | :failed_gate([:slump_high])
+  spec is_retestable =
+    load.fate is :accepted | :failed_gate([:slump_low]) | :failed_gate([:slump_high])
   spec has_own_time = sample.tested_at > load.delivery.tested_at
     and load.retests.all(it => it.sample.tested_at != sample.tested_at)
-  claim succeeds == (is_open and has_own_time and load.retests.size < 3)
-  claim (fails RetestRefusal.already_settled) == not is_open
-  claim (fails RetestRefusal.before_test) == (is_open and not has_own_time)
+  claim succeeds == (is_retestable and has_own_time and load.retests.size < 3)
+  claim (fails RetestRefusal.already_settled) == not is_retestable
+  claim (fails RetestRefusal.before_test) == (is_retestable and not has_own_time)
 
   // R15: the record gains what the crew reported, in its place in time, and loses nothing.
   spec at =
@@ -228,7 +230,7 @@ pub type CorrectionRefusal = already_settled | over_order | over_volume | over_a
 // is its pour's.
 pub fn correct(plan: Plan, load: Load, correction: Correction, outstanding_l: Int) -> Load? {
   // R20
-  spec is_open = not (load.fate is :failed_gate(reasons) and reasons.has(:water))
+  spec is_correctable = not (load.fate is :failed_gate(reasons) and reasons.has(:water))
   spec increase_l = correction.volume_l - load.volume_l()
   spec has_room = increase_l == 0 or increase_l <= outstanding_l
   spec holds_its_water = load.retests.sum(it => it.sample.water_l) * 1000
@@ -240,10 +242,10 @@ pub fn correct(plan: Plan, load: Load, correction: Correction, outstanding_l: In
   }
 
   claim succeeds
-    == (is_open and has_room and covers_placed and (increase_l == 0 or holds_its_water))
-  claim (fails CorrectionRefusal.already_settled) == not is_open
-  claim (fails CorrectionRefusal.over_order) == (is_open and not has_room)
-  claim (fails CorrectionRefusal.over_volume) == (is_open and has_room and not covers_placed)
+    == (is_correctable and has_room and covers_placed and (increase_l == 0 or holds_its_water))
+  claim (fails CorrectionRefusal.already_settled) == not is_correctable
+  claim (fails CorrectionRefusal.over_order) == (is_correctable and not has_room)
+  claim (fails CorrectionRefusal.over_volume) == (is_correctable and has_room and not covers_placed)
 
   // R19: the volume is the one that was sent, and the rest of the record stands.
   claim if succeeds { (result is none) == (increase_l == 0) }
@@ -271,6 +273,7 @@ pub fn correct(plan: Plan, load: Load, correction: Correction, outstanding_l: In
   Load { ..load, correction }
 }
 
+// The answer to a placing, as P3 calls it. What has become of a load is its Fate.
 pub type Verdict = allowed | already_settled | before_test | too_old | over_volume | no_volume
 
 pub fn place(plan: Plan, load: Load, finished_at: Time, placed_l: Int) -> (Verdict, Load) {

@@ -133,7 +133,7 @@ test "a retest needs its own time, after the first test, and that outranks the l
   expect retested(load, each(tested + 1, limit), 100, 0) fails :limit_reached
 }
 
-test "a late retest is stored by its time, and its own slump leaves the verdict alone" {
+test "a late retest is stored by its time, and its own slump leaves the load's fate alone" {
   (slump_mm, reasons): (Slump, List<Reason>) = each((74, [:slump_low]), (100, []))
   was = retested(retested(truck(60), tested + 1, 70, 30), limit, each(74, 100, 126), 30)
   sample = Sample { tested_at: each(tested + 2, limit - 1), slump_mm, water_l: 20 }
@@ -244,7 +244,7 @@ test "whatever has become of a mistyped load, correcting it makes it count as if
   for event in events {
     (mistyped, right) = (mistyped.after(event), right.after(event))
 
-    // A correction changes no verdict, so it's too late once the slip has changed one.
+    // A correction changes no load's fate, so it's too late once the slip has changed that.
     if mistyped.fate != right.fate { return }
     if right.fate is :failed_gate(reasons) and reasons.has(:water) { return }
 

@@ -73,8 +73,8 @@ pub fn log_load(edit state: State, user: Str, id: Int, body: [u8]) -> Response {
 
   _ = state.pour_for(user, id, :log)
   (ticket, delivery) = requests.new_load(body)
-  logged = state.log(user, id, ticket, delivery)
-  http.json_of(if logged.is_repeat { 200 } else { 201 }, views.of_entry(logged.entry))
+  recorded = state.log(user, id, ticket, delivery)
+  http.json_of(if recorded.is_repeat { 200 } else { 201 }, views.of_entry(recorded.entry))
 }
 
 pub fn list_loads(state: State, user: Str, id: Int) -> views.LogView {
@@ -89,8 +89,8 @@ pub fn retest_load(edit state: State, user: Str, id: Int, ticket: Str, body: [u8
   claim never (fails Refusal.forbidden)
 
   serial = state.serial_for(user, id, ticket, :retest)
-  logged = state.retest(user, serial, requests.sample(body))
-  http.json_of(if logged.is_repeat { 200 } else { 201 }, views.of_entry(logged.entry))
+  recorded = state.retest(user, serial, requests.sample(body))
+  http.json_of(if recorded.is_repeat { 200 } else { 201 }, views.of_entry(recorded.entry))
 }
 
 pub fn correct_load(edit state: State, user: Str, id: Int, ticket: Str, body: [u8]) -> Response {

@@ -163,7 +163,9 @@ pub fn State.close(edit self, id: Int) -> Pour {
   closed
 }
 
-pub data Logged { entry: Entry, is_repeat: Bool }
+// The load that a ticket or a retest is recorded on. A repeat was there already, and changed
+// nothing.
+pub data Recorded { entry: Entry, is_repeat: Bool }
 
 pub fn State.log(
   edit self,
@@ -172,10 +174,10 @@ pub fn State.log(
   ticket: Ticket,
   delivery: Delivery,
   quotas: Quotas = Quotas {},
-) -> Logged {
+) -> Recorded {
   if @entries.find(it => it.ticket, (id, ticket)) is some((_, earlier)) {
     if earlier.load.delivery != delivery { fail Refusal.ticket_conflict }
-    return Logged { entry: earlier, is_repeat: true }
+    return Recorded { entry: earlier, is_repeat: true }
   }
 
   pour = @open_pour(id)
@@ -191,10 +193,10 @@ pub fn State.log(
   entry = Entry { pour_id: id, ticket, load, logged_by: caller, settled_by }
   @entries.insert(@entries.size() + 1, entry)
   @pours.put(id, Pour { ..pour, tally: pour.tally.plus(load) })
-  Logged { entry, is_repeat: false }
+  Recorded { entry, is_repeat: false }
 }
 
-pub fn State.retest(edit self, caller: Str, serial: Int, sample: Sample) -> Logged {
+pub fn State.retest(edit self, caller: Str, serial: Int, sample: Sample) -> Recorded {
   // R18, and so a retest that is sent again is never stored again.
   claim if (old self).has_retest(serial, sample) {
     succeeds and result.is_repeat and identical(self, old self)
@@ -211,7 +213,7 @@ pub fn State.retest(edit self, caller: Str, serial: Int, sample: Sample) -> Logg
   }
 
   entry = @entry(serial)
-  if entry.load.has_retest(sample) { return Logged { entry, is_repeat: true } }
+  if entry.load.has_retest(sample) { return Recorded { entry, is_repeat: true } }
 
   pour = @open_pour(entry.pour_id)
   load = loads.retest(pour.plan, entry.load, sample, caller) catch refusal {
@@ -222,7 +224,7 @@ pub fn State.retest(edit self, caller: Str, serial: Int, sample: Sample) -> Logg
     }
   }
 
-  Logged { entry: @update_load(caller, serial, load), is_repeat: false }
+  Recorded { entry: @update_load(caller, serial, load), is_repeat: false }
 }
 
 pub fn State.correct(edit self, caller: Str, serial: Int, volume_l: Volume) -> Entry {
@@ -293,7 +295,9 @@ fn State.update_load(edit self, caller: Str, serial: Int, load: Load) -> Entry {
   pour = @pour(was.pour_id)
   others = pour.tally.minus(was.load) else panic("a pour's tally has its loads")
 
-  settled_by: Text? = if load.has_verdict_of(was.load) {
+  // `settled_by` is whoever last placed or rejected the load. A correction does neither, and nor
+  // does a late retest that leaves its fate alone, so those keep the name that is there.
+  settled_by: Text? = if not load.is_decided_since(was.load) {
     was.settled_by
   } else if load.fate is :accepted {
     none

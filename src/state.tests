@@ -96,7 +96,7 @@ test "a repeat of any stored retest changes nothing, and outranks a closed pour"
   pour = state.close(id)
 
   sample = sample_of(each(1..=3), 100)
-  expect state.retest("ann", 1, sample) == Logged { entry, is_repeat: true }
+  expect state.retest("ann", 1, sample) == Recorded { entry, is_repeat: true }
   expect state.entry(1) == entry and state.pour(id) == pour
   for other in [
     sample_of(0, 100),
