@@ -1,15 +1,16 @@
 // P5 and P6: callers who act at the same time, and a server or a disk that fails.
 import tasks
 import server/scenarios { kill, power_loss, start }
-import ./helpers { client, correcting, outcome, placing, retesting, slab, tokens, truck }
-import ./main
+import ./helpers {
+  client, correcting, outcome, placing, retesting, slab, slab_with_allowance, truck, with_server,
+}
 import ./model { Answer, Caller, Model, Step, answer_of, every_read, send, with_model }
 
 with scenarios
 
 // Runs a scene in which Ann's pour 1 of 20,000 litres has Bob's load T1 of 8,000 on site.
 fn with_site(scene: fn()) {
-  scenarios.run(main.main, settings: [tokens], () => {
+  with_server(() => {
     _ = client("ann").post("/pours", slab)
     _ = client("bob").post("/pours/1/loads", truck("T1", 8000))
     scene()
@@ -156,8 +157,8 @@ const retest_path = "/pours/1/loads/T1/retest"
 
 // Runs a scene in which Bob's load T1 of 8,000 litres is too stiff, and may take 80 of water.
 fn with_stiff_truck(scene: fn()) {
-  scenarios.run(main.main, settings: [tokens], () => {
-    _ = client("ann").post("/pours", slab.replace(`"crew"`, `"max_water_l_per_m3":10,"crew"`))
+  with_server(() => {
+    _ = client("ann").post("/pours", slab_with_allowance)
     _ = client("bob").post("/pours/1/loads", truck("T1", 8000).replace("125", "60"))
     scene()
   })

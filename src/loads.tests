@@ -1,6 +1,7 @@
+import ./helpers { batched }
+
 // A truck of 8,000 litres may take 80 of water.
 const plan = Plan { max_age_min: 90, slump_min_mm: 75, slump_max_mm: 125, max_water_l_per_m3: 10 }
-const batched = 1_746_086_400
 const tested = batched + 2400
 const limit = batched + 5400
 

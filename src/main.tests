@@ -1,13 +1,11 @@
 // These scenes run the real server on a simulated network, disk and clock.
-import json
-import server/scenarios { Reply, anonymous, kill, send_sigterm, start, start_command, wait }
+import server/scenarios { anonymous, kill, send_sigterm, start, start_command, wait }
 import ./helpers {
-  changed, client, correcting, outcome, placing, retesting, slab, token, tokens, truck,
+  changed, client, correcting, expect_reply, outcome, placing, retesting, slab, slab_with_allowance,
+  token, tokens, truck, with_server,
 }
 
 with scenarios
-
-fn with_server(scene: fn()) { scenarios.run(main, settings: [tokens], scene) }
 
 test "pours are numbered in order, across owners, refusals and restarts" {
   with_server(() => {
@@ -244,7 +242,7 @@ test "a retest from before the load was batched is too early, and not invalid" {
 test "the water of a retest that arrives late counts, and can reject a load that had passed" {
   with_server(() => {
     (ann, bob, path) = (client("ann"), client("bob"), "/pours/1/loads/T1/retest")
-    _ = ann.post("/pours", changed(slab, `"max_water_l_per_m3":10`))
+    _ = ann.post("/pours", slab_with_allowance)
     _ = bob.post("/pours/1/loads", changed(truck("T1", 8000), `"slump_mm":60`))
     (earlier, later) = (retesting("08:50:00", 70, 60), retesting("08:55:00", 100, 50))
     expect_reply(bob.post(path, later), 201, `"state":"accepted"`)
@@ -347,13 +345,6 @@ test "`next` leads through the caller's pours, and no further" {
   })
 }
 
-// Expects the status, and each of these members in the body.
-fn expect_reply(reply: Reply, status: Int, members: Str) {
-  expect reply.status() == status
-  (wanted, got) = (json.parse("\{{members}}"), json.parse(reply.body))
-  for member in wanted.root().entries() { expect got.at(member.name).json() == member.value.json() }
-}
-
 test "the owner's examples" {
   with_server(() => {
     (ann, bob, cat) = (client("ann"), client("bob"), client("cat"))
@@ -413,7 +404,7 @@ test "the owner's example of a retest" {
     (ann, bob, path) = (client("ann"), client("bob"), "/pours/2/loads/A1/retest")
     _ = ann.post("/pours", slab)
     expect_reply(
-      ann.post("/pours", changed(slab, `"name":"Deck B","ordered_l":8000,"max_water_l_per_m3":10`)),
+      ann.post("/pours", changed(slab_with_allowance, `"name":"Deck B","ordered_l":8000`)),
       201,
       `"id":2,"max_water_l_per_m3":10,"outstanding_l":8000`,
     )
@@ -460,7 +451,7 @@ test "the owner's example of corrections, and of retests that arrive late" {
   with_server(() => {
     (ann, bob, path) = (client("ann"), client("bob"), "/pours/2/loads/B1/volume")
     _ = ann.post("/pours", slab)
-    _ = ann.post("/pours", changed(slab, `"ordered_l":8000,"max_water_l_per_m3":10`))
+    _ = ann.post("/pours", changed(slab_with_allowance, `"ordered_l":8000`))
     _ = bob.post("/pours/2/loads", changed(truck("A1", 8000), `"slump_mm":130`))
     expect_reply(
       ann.put("/pours/2/order", `{"ordered_l":20000}`),
@@ -566,7 +557,7 @@ test "`corrected_by` names whoever last changed the volume, even back to what wa
 test "a correction that would leave a load with too much water is refused" {
   with_server(() => {
     (ann, path) = (client("ann"), "/pours/1/loads/T1/volume")
-    _ = ann.post("/pours", changed(slab, `"max_water_l_per_m3":10`))
+    _ = ann.post("/pours", slab_with_allowance)
     _ = ann.post("/pours/1/loads", truck("T1", 8000))
     watered = ann.post("/pours/1/loads/T1/retest", retesting("08:50:00", 100, 60))
     expect outcome(ann.put(path, correcting(5999))) == "409 over_allowance"
@@ -581,7 +572,7 @@ test "a correction that would leave a load with too much water is refused" {
 test "a load that failed on slump is corrected, and then has the allowance of its true volume" {
   with_server(() => {
     (ann, bob) = (client("ann"), client("bob"))
-    _ = ann.post("/pours", changed(slab, `"max_water_l_per_m3":10`))
+    _ = ann.post("/pours", slab_with_allowance)
     _ = ann.post("/pours/1/loads", changed(truck("T1", 800), `"slump_mm":60`))
     expect_reply(
       bob.put("/pours/1/loads/T1/volume", correcting(8000)),

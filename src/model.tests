@@ -2,8 +2,7 @@
 // server's code. Values are few and small, so that random steps meet at the limits.
 import json { Json }
 import server/scenarios { Reply, kill, start }
-import ./helpers { client, tokens }
-import ./main
+import ./helpers { client, with_server }
 
 // ## What a caller can ask
 
@@ -445,6 +444,13 @@ pub fn every_read() -> List<(Caller, Step)> {
   reads
 }
 
+// Kills and restarts the server, and expects it to hold just what the model does.
+fn Model.expect_same_after_kill(edit self) {
+  kill()
+  start([])
+  @play(every_read())
+}
+
 // Two pours that differ in every field, and have the same ticket on site. Cat can't see Ann's.
 pub const opening: List<(Caller, Step)> = [
   (:ann, :create(:slab, 8, [:bob])),
@@ -455,7 +461,7 @@ pub const opening: List<(Caller, Step)> = [
 
 // Runs a scene on a server that has been through the opening.
 pub fn with_model(scene: fn(edit Model)) {
-  scenarios.run(main.main, settings: [tokens], () => {
+  with_server(() => {
     var model = Model {}
     model.play(opening)
     scene(edit model)
@@ -468,9 +474,7 @@ test "the server agrees with the model" (steps: Steps) with scenarios {
   set_time_limit(120s)
   with_model(model => {
     model.play(steps)
-    kill()
-    start([])
-    model.play(every_read())
+    model.expect_same_after_kill()
   })
 }
 
@@ -483,9 +487,7 @@ test "the server agrees with the model on a busy pour" (id: OpeningId, actions: 
   set_time_limit(120s)
   with_model(model => {
     model.play(actions.map(((caller, action)) => (caller, Step.on(id, action))))
-    kill()
-    start([])
-    model.play(every_read())
+    model.expect_same_after_kill()
   })
 }
 
@@ -515,9 +517,7 @@ test "the server agrees with the model on loads that are retested often" (
       }
     }
 
-    kill()
-    start([])
-    model.play(every_read())
+    model.expect_same_after_kill()
   })
 }
 
@@ -539,9 +539,7 @@ test "the server agrees with the model on retests that arrive out of order" (
       }
     }
 
-    kill()
-    start([])
-    model.play(every_read())
+    model.expect_same_after_kill()
   })
 }
 
@@ -573,9 +571,7 @@ test "the server agrees with the model on a load that is corrected often" (
       ])
     }
 
-    kill()
-    start([])
-    model.play(every_read())
+    model.expect_same_after_kill()
   })
 }
 

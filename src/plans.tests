@@ -1,5 +1,6 @@
+import ./helpers { batched }
+
 const plan = Plan { max_age_min: 90, slump_min_mm: 75, slump_max_mm: 125 }
-const batched = 1_746_086_400
 
 test "the gate includes the ends of its ranges" {
   expect gate(plan, batched, batched + each(0, 5400), each(75, 125)).is_empty()

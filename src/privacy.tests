@@ -2,12 +2,9 @@
 // every route, and has to be sent the same bytes in both.
 import server/scenarios { anonymous }
 import server/two_worlds
-import ./helpers { changed, client, correcting, placing, retesting, slab, tokens, truck }
-import ./main
+import ./helpers { changed, client, correcting, placing, retesting, slab, truck, with_server }
 
 with scenarios
-
-fn with_server(scene: fn()) { scenarios.run(main.main, settings: [tokens], scene) }
 
 // Cat's own pour is 1, so she knows a request that works on each route. Ann's will be 2.
 fn start_cats_pour() {

@@ -1,4 +1,4 @@
-import ./helpers { changed, correcting, placing, retesting, slab, truck }
+import ./helpers { batched, changed, correcting, placing, retesting, slab, truck }
 
 fn read_pour(body: [u8]) -> Pour { new_pour(body, "ann", ["ann", "bob", "cat"]) }
 
@@ -127,7 +127,7 @@ test "a retest's fields are all required, and are checked" {
     expect sample(changed(sent, "\"{field}\":null")) fails :invalid_field
   }
 
-  expect sample(sent) == Sample { tested_at: 1_746_090_000, slump_mm: 300, water_l: 1000 }
+  expect sample(sent) == Sample { tested_at: batched + 3600, slump_mm: 300, water_l: 1000 }
   expect sample(retesting("09:00", 0, 0)) fails :invalid_field
   expect sample(retesting("09:00:00", each(-1, 301), 0)) fails :invalid_field
   expect sample(retesting("09:00:00", 0, each(-1, 1001))) fails :invalid_field

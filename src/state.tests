@@ -1,3 +1,4 @@
+import ./helpers { batched }
 import ./loads { Retest }
 import ./plans { Slump }
 
@@ -36,8 +37,6 @@ test "pours are limited for each owner and in all" {
 // The tests here pass small limits, and replies.stet proves that the routes use these.
 expect Quotas {}
   == Quotas { pours_per_owner: 10_000, pours: 100_000, loads_per_pour: 5000, loads: 2_000_000 }
-
-const batched = 1_746_086_400
 
 fn delivery_of(volume_l: Volume) -> Delivery {
   Delivery { volume_l, batched_at: batched, tested_at: batched + 2400, slump_mm: 100 }

@@ -1,5 +1,6 @@
 expect parse("2000-01-01T00:00:00Z") == 946_684_800
 expect parse("2000-02-29T12:00:00Z") == 951_825_600
+expect parse("2025-05-01T08:00:00Z") == 1_746_086_400
 expect parse("2099-12-31T23:59:59Z") == 4_102_444_799
 
 test "a time has to be real, in range, and spelled in the one way" {

@@ -1,14 +1,16 @@
+import ./helpers { batched }
 import ./loads { Delivery, Fate, Placement, Volume }
 
-const at = 1_746_086_400
-
 fn load_of(volume_l: Volume, fate: Fate) -> Load {
-  Load { delivery: Delivery { volume_l, batched_at: at, tested_at: at, slump_mm: 100 }, fate }
+  Load {
+    delivery: Delivery { volume_l, batched_at: batched, tested_at: batched, slump_mm: 100 },
+    fate,
+  }
 }
 
 test "each litre is under its own heading, and closing cancels the remainder" {
   loads = [
-    load_of(8000, :placed(Placement { placed_l: 7500, finished_at: at })),
+    load_of(8000, :placed(Placement { placed_l: 7500, finished_at: batched })),
     load_of(6000, :failed_gate([:age])),
     load_of(300, :rejected_by_hand("Segregated")),
     load_of(40, :accepted),

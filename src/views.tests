@@ -1,16 +1,12 @@
 // Whatever a caller may send is shown as it was sent, over the whole of each range.
 import json
+import ./helpers { batched, expect_members }
 import ./loads { Note, Placement, Sample, Volume, arrive }
 import ./plans { Plan, Slump }
 import ./pours { PourName }
 import ./requests
 import ./times { Time }
 import ./totals { OrderLitres }
-
-fn expect_shown(sent: Str, shown: Str) {
-  (wanted, got) = (json.parse(sent), json.parse(shown))
-  for member in wanted.root().entries() { expect got.at(member.name).tree() == member.value.tree() }
-}
 
 test "a pour is shown as it was sent" (name: PourName, ordered_l: OrderLitres, plan: Plan) {
   sent = json.object()
@@ -21,7 +17,7 @@ test "a pour is shown as it was sent" (name: PourName, ordered_l: OrderLitres, p
     .put("slump_max_mm", plan.slump_max_mm)
     .put("max_water_l_per_m3", plan.max_water_l_per_m3)
     .finish()
-  expect_shown(sent, json.encode(of_pour(1, requests.new_pour(sent, "ann", []))))
+  expect_members(json.encode(of_pour(1, requests.new_pour(sent, "ann", []))), sent)
 }
 
 test "a load is shown as it was sent" (
@@ -42,12 +38,17 @@ test "a load is shown as it was sent" (
   load = arrive(plan, delivery)
   settled_by: Text? = if load.fate is :accepted { none } else { "ann" }
   entry = Entry { pour_id: 1, ticket, load, logged_by: "ann", settled_by }
-  expect_shown(sent, json.encode(of_entry(entry)))
+  expect_members(json.encode(of_entry(entry)), sent)
 }
 
 fn settled_as(fate: loads.Fate) -> Text {
-  at = 1_746_086_400
-  delivery = loads.Delivery { volume_l: 20_000, batched_at: at, tested_at: at, slump_mm: 100 }
+  delivery = loads.Delivery {
+    volume_l: 20_000,
+    batched_at: batched,
+    tested_at: batched,
+    slump_mm: 100,
+  }
+
   load = loads.Load { delivery, fate }
   json.encode(of_entry(Entry {
     pour_id: 1,
@@ -63,10 +64,10 @@ test "a placing and a note are shown as they were sent" (placement: Placement, n
     .put("placed_l", placement.placed_l)
     .put("finished_at", times.format(placement.finished_at))
     .finish()
-  expect_shown(placing, settled_as(:placed(requests.placement(placing))))
+  expect_members(settled_as(:placed(requests.placement(placing))), placing)
 
   rejecting = json.object().put("note", note).finish()
-  expect_shown(rejecting, settled_as(:rejected_by_hand(requests.note(rejecting))))
+  expect_members(settled_as(:rejected_by_hand(requests.note(rejecting))), rejecting)
 }
 
 test "a retest is shown as it was sent" (sample: Sample) {
@@ -76,7 +77,7 @@ test "a retest is shown as it was sent" (sample: Sample) {
     .put("water_l", sample.water_l)
     .finish()
   retest = Retest { sample: requests.sample(sent), tested_by: "ann", reasons: [] }
-  expect_shown(sent, json.encode(of_retest(retest)))
+  expect_members(json.encode(of_retest(retest)), sent)
 }
 
 test "a corrected load shows both of its volumes" (delivery: loads.Delivery, volume_l: Volume) {
