@@ -13,6 +13,8 @@ test "the owner's examples" {
     retest_a_stiff_truck_for_the_deck()
     correct_a_mistyped_truck()
     retest_a_truck_out_of_order()
+    reject_a_short_truck_by_hand()
+    change_the_closed_slabs_crew()
   })
 }
 
@@ -198,4 +200,47 @@ fn retest_a_truck_out_of_order() {
     `"ordered_l":20000,"outstanding_l":500,"on_site_l":0,"placed_l":7500,"rejected_l":12000,`
       + `"returned_l":0,"cancelled_l":0`,
   )
+}
+
+fn reject_a_short_truck_by_hand() {
+  (ann, bob) = (client("ann"), client("bob"))
+  expect outcome(bob.put("/pours/2/loads/C1/volume", correcting(4500))) == "409 already_settled"
+
+  last = `{"ticket":"D1","volume_l":500,"batched_at":"2025-05-02T11:00:00Z",`
+    + `"tested_at":"2025-05-02T11:30:00Z","slump_mm":75}`
+  expect_reply(
+    bob.post("/pours/2/loads", last),
+    201,
+    `"state":"accepted","reasons":[],"volume_l":500,"logged_by":"bob"`,
+  )
+
+  // This is at the age limit, and uses the whole allowance.
+  at_limits = `{"tested_at":"2025-05-02T12:30:00Z","slump_mm":110,"water_l":5}`
+  expect_reply(
+    bob.post("/pours/2/loads/D1/retest", at_limits),
+    201,
+    `"state":"accepted","reasons":[],"settled_by":null`,
+  )
+  expect outcome(ann.put("/pours/2/loads/D1/volume", correcting(499))) == "409 over_allowance"
+  expect_reply(
+    ann.post("/pours/2/loads/D1/reject", `{"note":"Short load, too much water"}`),
+    200,
+    `"state":"rejected","reasons":["manual"],"note":"Short load, too much water",`
+      + `"settled_by":"ann","volume_l":500,"corrected_by":null,"placed_l":0,"returned_l":0`,
+  )
+  expect outcome(ann.put("/pours/2/order", `{"ordered_l":19999}`)) == "409 below_delivered"
+}
+
+fn change_the_closed_slabs_crew() {
+  expect_reply(
+    client("ann").put("/pours/1/crew", `{"crew":["cat"]}`),
+    200,
+    `"id":1,"status":"closed","crew":["cat"]`,
+  )
+
+  shown = `{"id":1,"name":"Slab A","owner":"ann","crew":["cat"],"status":"closed",`
+    + `"max_age_min":90,"slump_min_mm":75,"slump_max_mm":125,"max_water_l_per_m3":0,`
+    + `"ordered_l":20000,"outstanding_l":0,"on_site_l":0,"placed_l":7500,"rejected_l":6000,`
+    + `"returned_l":500,"cancelled_l":6000}`
+  expect_reply(client("cat").get("/pours"), 200, "\"pours\":[{shown}],\"next\":null")
 }
