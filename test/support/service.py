@@ -3,7 +3,6 @@ import http.client
 import json
 import os
 import subprocess
-import tarfile
 import tempfile
 import threading
 from concurrent.futures import ThreadPoolExecutor
@@ -17,21 +16,18 @@ def token(name):
 
 
 class Service:
-    def __init__(self, archive=None):
-        """`archive` is a tar file of a folder named data, which the service starts on."""
-        self.archive = archive
-
     def __enter__(self):
         self.folder = tempfile.TemporaryDirectory()
-        if self.archive:
-            with tarfile.open(self.archive) as saved:
-                saved.extractall(self.folder.name)
+        self.prepare()
         self.start()
         return self
 
     def __exit__(self, *failure):
         self.kill()
         self.folder.cleanup()
+
+    def prepare(self):
+        """Fills the folder before the first start. A new service needs nothing."""
 
     def start(self, **settings):
         tokens = ",".join(f"{name}:{token(name)}" for name in OWNERS + CREW)

@@ -1,10 +1,7 @@
 #!/usr/bin/env python3
 """Opens a DATA folder that the last build without corrections wrote, and corrects its loads."""
-import os
-
-from support.service import Service, truck
-
-ARCHIVE = os.path.join(os.path.dirname(__file__), "support", "data_before_corrections.tar.xz")
+from support.old_data import OldData
+from support.service import truck
 
 # Its one pour of 10,000 litres has these loads of 1,000. `watered` has 40 of the 50 it's allowed.
 SAVED = [
@@ -15,15 +12,12 @@ SAVED = [
     ("manual", "rejected"),
 ]
 
-with Service(ARCHIVE) as service:
-    def get(path):
-        return service.expect(200, "owner0", "GET", path)
-
+with OldData("data_before_corrections.tar.xz") as service:
     def send(status, ticket, volume_l):
         path = f"/pours/1/loads/{ticket}/volume"
         return service.expect(status, "hand0", "PUT", path, {"volume_l": volume_l})
 
-    pour, loads = get("/pours/1"), get("/pours/1/loads")["loads"]
+    pour, loads = service.records()
     assert (pour["outstanding_l"], pour["on_site_l"], pour["returned_l"]) == (5000, 2000, 100)
     assert [(load["ticket"], load["state"]) for load in loads] == SAVED
     for load in loads:
@@ -36,10 +30,7 @@ with Service(ARCHIVE) as service:
         load.update(volume_l=volume_l, returned_l=0, corrected_by="hand0")
         assert send(200, load["ticket"], volume_l) == load
 
-    service.kill()
-    service.start()
-    assert get("/pours/1/loads")["loads"] == loads
-    assert get("/pours/1") == {
-        **pour, "outstanding_l": 400, "on_site_l": 6800, "rejected_l": 1900, "returned_l": 0}
+    pour.update(outstanding_l=400, on_site_l=6800, rejected_l=1900, returned_l=0)
+    assert service.records_after_kill() == (pour, loads)
     as_logged = {**truck(0), "ticket": "accepted"}
     assert service.expect(200, "hand0", "POST", "/pours/1/loads", as_logged) == loads[0]

@@ -1,10 +1,7 @@
 #!/usr/bin/env python3
 """Opens a DATA folder that the last build without retests wrote, and retests its loads."""
-import os
-
-from support.service import Service, retest
-
-ARCHIVE = os.path.join(os.path.dirname(__file__), "support", "data_before_retests.tar.xz")
+from support.old_data import OldData
+from support.service import retest
 
 # Its one pour has a load of 1,000 litres in each state.
 SAVED = [
@@ -16,15 +13,12 @@ SAVED = [
     ("manual", "rejected", ["manual"]),
 ]
 
-with Service(ARCHIVE) as service:
-    def get(path):
-        return service.expect(200, "owner0", "GET", path)
-
+with OldData("data_before_retests.tar.xz") as service:
     def send(status, ticket, water_l):
         path = f"/pours/1/loads/{ticket}/retest"
         return service.expect(status, "hand0", "POST", path, retest(0, water_l))
 
-    pour, loads = get("/pours/1"), get("/pours/1/loads")["loads"]
+    pour, loads = service.records()
     assert (pour["max_water_l_per_m3"], pour["on_site_l"], pour["rejected_l"]) == (0, 1000, 4000)
     assert [(load["ticket"], load["state"], load["reasons"]) for load in loads] == SAVED
     assert all(load["retests"] == [] for load in loads)
@@ -34,7 +28,5 @@ with Service(ARCHIVE) as service:
     for ticket in ["late", "placed", "manual"]:
         assert send(409, ticket, 0) == {"error": "already_settled"}
 
-    service.kill()
-    service.start()
-    assert get("/pours/1/loads")["loads"] == retested + loads[3:]
-    assert get("/pours/1") == {**pour, "on_site_l": 2000, "rejected_l": 3000}
+    pour.update(on_site_l=2000, rejected_l=3000)
+    assert service.records_after_kill() == (pour, retested + loads[3:])
