@@ -2,17 +2,15 @@
 """Runs README.md's own commands to stop a busy service, copy its data, and restore that."""
 import http.client
 import os
-import re
 import shutil
 import subprocess
 import threading
 from concurrent.futures import ThreadPoolExecutor
 
+from support.readme import COMMANDS, section
 from support.service import CREW, Service, in_parallel, largest_pour, truck
 
-with open(os.path.join(os.path.dirname(__file__), "..", "README.md"), encoding="utf-8") as readme:
-    section = readme.read().split("## Backing up and restoring\n")[1].split("\n## ")[0]
-STOP, COPY, RESTORE = re.findall(r"(?:^    .*\n)+", section, re.MULTILINE)
+STOP, COPY, RESTORE = COMMANDS.findall(section("Backing up and restoring"))
 
 with Service() as service:
     def run(commands):
