@@ -204,12 +204,16 @@ pub fn State.retest(edit self, caller: Str, serial: Int, sample: Sample) -> Reco
 
   claim if succeeds { @has_retest(serial, sample) }
 
-  // Proving this here spares the route a long search.
+  // This is for the prover. The rules say as much, and proving it here spares them a long search.
   claim if succeeds
       and not result.is_repeat
       and (old self).entries.row(serial) is some(was)
-      and (old self).pours.row(was.pour_id) is some(its_pour) {
-    adds_one_retest(caller, its_pour.plan, was.load, result.entry.load)
+      and (old self).pours.row(was.pour_id) is some(its_pour)
+      and result.entry is Entry { load: now, .. } {
+    adds_one_retest(caller, its_pour.plan, was.load, now)
+      and if is_decided_anew(was.load, now) and now.fate is :failed_gate(reasons) {
+        are_true_reasons(reasons, its_pour.plan, now, latest_test(now))
+      }
   }
 
   entry = @entry(serial)
