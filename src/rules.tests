@@ -184,16 +184,6 @@ test "a settled load can only be corrected, or retested after failing on slump a
   }) == rule
 }
 
-test "a retest can't be repeated, or be out of its place in time" {
-  expect rule_broken_in(each(:passed, :failed), load => load.forge_late(late, [])) is none
-  expect rule_broken_in(:passed, load => match each(0..4) {
-    0 => load.forge_retest(load.retests[0].sample, [])
-    1 => load.forge_retest(late, [])
-    2 => load.forge_late(sample_of(0, 100), [])
-    else => load.forge_late(next, [])
-  }) == "a load's tests are in the order of their times"
-}
-
 test "a correction can't be lost, empty, in another's name or part of more" {
   rule = "a correction only changes a load's volume, and names who made it"
   expect rule_broken_in(:passed, load => load.forge_volume(6000)) is none
@@ -256,7 +246,17 @@ test "a load can't be settled in another's name, and a late retest doesn't take 
   expect if takes_over { broken == rule } else { broken is none }
 }
 
-// ## Whether its fate is the right one
+// ## Its tests and its water
+
+test "a retest can't be repeated, or be out of its place in time" {
+  expect rule_broken_in(each(:passed, :failed), load => load.forge_late(late, [])) is none
+  expect rule_broken_in(:passed, load => match each(0..4) {
+    0 => load.forge_retest(load.retests[0].sample, [])
+    1 => load.forge_retest(late, [])
+    2 => load.forge_late(sample_of(0, 100), [])
+    else => load.forge_late(next, [])
+  }) == "a load's tests are in the order of their times"
+}
 
 test "a load can't be accepted if its latest test is outside the plan" {
   rule = "an accepted load's latest test is within the plan"
@@ -280,17 +280,6 @@ test "a load can't be accepted if its latest test is outside the plan" {
   }) == rule
 }
 
-test "a load can't be placed before its latest test, when it's too old, or as it arrives" {
-  rule = "only an accepted load is placed, from its latest test to its age limit"
-  for (truck, age) in [(Truck.plain, 2399), (:passed, 2459), (:plain, 5401)] {
-    fate = Fate.placed(Placement { ..placement, finished_at: batched + age })
-    expect rule_broken_in(truck, load => { load.fate = fate }) == rule
-  }
-
-  poured = Load { delivery: delivery_of(8000), fate: :placed(placement) }
-  expect rule_broken_by("bob", state => state.forge_arrival(poured)) == rule
-}
-
 test "a load can't be over its allowance unless it's rejected for water, nor the reverse" {
   rule = "a load is over its allowance exactly when it's rejected for water"
   watered = Sample { ..next, water_l: excess_l }
@@ -310,6 +299,19 @@ test "a load can't be over its allowance unless it's rejected for water, nor the
   for truck in [Truck.passed, :failed, :placed] {
     expect rule_broken_in(truck, load => load.forge_volume(5999)) == rule
   }
+}
+
+// ## Whether its fate is the right one
+
+test "a load can't be placed before its latest test, when it's too old, or as it arrives" {
+  rule = "only an accepted load is placed, from its latest test to its age limit"
+  for (truck, age) in [(Truck.plain, 2399), (:passed, 2459), (:plain, 5401)] {
+    fate = Fate.placed(Placement { ..placement, finished_at: batched + age })
+    expect rule_broken_in(truck, load => { load.fate = fate }) == rule
+  }
+
+  poured = Load { delivery: delivery_of(8000), fate: :placed(placement) }
+  expect rule_broken_by("bob", state => state.forge_arrival(poured)) == rule
 }
 
 test "a load can't be rejected for a false reason, or without a true one" {
